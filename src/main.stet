@@ -8,12 +8,18 @@ import server/auth
 import server/config
 import server/http
 import server/saved_state
+import ./routes/tokens
 import ./routes/weddings
 import ./state { database }
 
-fn add_routes(edit router: http.Router<()>) {
+fn add_routes(edit router: http.Router<Text>) {
   weddings.add_routes(edit router)
+  tokens.add_routes(edit router)
   router.health("/healthz", () => true)
+}
+
+fn sign_in(request: http.SignInRequest) -> auth.SignIn<Text> {
+  auth.by_hash(request.bearer(), hash => database.state().identify(hash))
 }
 
 fn main() {
@@ -30,7 +36,7 @@ fn main() {
         host,
         port,
         http_config,
-        auth.no_sign_in,
+        sign_in,
         http.coded_errors,
         add_routes,
         store: database.upkeep(),

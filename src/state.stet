@@ -1,18 +1,72 @@
-// The stored data, and the rules that every change to it follows.
+// The stored data, and the rules that every change to it follows. The tables are private, so a
+// handler reaches them only through access.stet, which asks who is calling.
+part access
+
+import codec
+import error
+import server/auth
+import server/http { SignedIn }
 import server/saved_state { Tx }
 import server/store
 import ./wedding { Name, Wedding }
 
-// A wedding is one row, since its rules tie its guests, tables and menu together.
-pub type State { weddings: store.Table<Text, Wedding> = store.Table() }
+pub type Holder = couple | caterer
+
+// A token is for one wedding. Only its hash is stored.
+pub data Token { wedding_id: Text, holder: Holder, label: Name, hash: Text }
+
+data TokenIndexes { hash: store.Index<Text>, wedding: store.Index<Text> }
+
+TokenIndexes is store.Indexes<Text, Token> {
+  fn add_keys(edit self, _id: Text, token: Token) {
+    @hash.add_unique(token.hash)
+    @wedding.add(token.wedding_id)
+  }
+}
+
+// A wedding is one row, since its rules tie its guests, tables and menu together. A caller's id is
+// the id of their token.
+pub type State {
+  weddings: store.Table<Text, Wedding> = store.Table(),
+  tokens: store.Table<Text, Token, store.InMemory, TokenIndexes> = store.Table(),
+}
+
 pub State is store.Tables
 
 pub const database = saved_state.Database<State>.new()
 
 pub State is saved_state.Stored {
-  fn rules(_before: State, _after: State, edit _tx: Tx) {}
+  fn rules(before: State, after: State, edit tx: Tx) {
+    State { weddings, tokens } = after
+    caller = before.tokens.get(tx.user_id)
+
+    only_own_wedding = weddings.all_changes(before.weddings, (id, old_wedding, _) => {
+      old_wedding is none or is_couple_of(caller, id)
+    })
+
+    kept_own_wedding = tx.keeps_rule("only the couple changes their plan", only_own_wedding)
+    proved require kept_own_wedding
+
+    // A wedding's first token is made along with the wedding, when nobody is signed in.
+    only_own_tokens = tokens.all_old_rows(
+      before.tokens,
+      token => is_couple_of(caller, token.wedding_id),
+    )
+      and tokens.all_changes(before.tokens, (_, _, new_token) => {
+        token = new_token else return true
+        is_couple_of(caller, token.wedding_id) or not before.weddings.has(token.wedding_id)
+      })
+
+    kept_own_tokens = tx.keeps_rule("only the couple issues or revokes a token", only_own_tokens)
+    proved require kept_own_tokens
+  }
+
+  // A token may be revoked while a request that used it is still running.
+  fn check_caller(self, user: saved_state.AppUser, _now: Moment) {
+    if not @tokens.has(user.id) { fail revoked() }
+  }
 }
 
-pub fn State.start_wedding(edit self, edit tx: Tx, name: Name) {
-  @weddings.insert(tx.new_id(), Wedding(name))
+fn is_couple_of(caller: Token?, wedding_id: Str) -> Bool {
+  caller is some(token) and token.holder is :couple and token.wedding_id == wedding_id
 }

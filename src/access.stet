@@ -1,0 +1,94 @@
+// Who may see and do what. No request names a wedding: it's always the one that the token is for.
+part of state
+
+const max_tokens = 5_000
+
+// ## Who is calling
+
+pub fn State.identify(self, hash: [u8; 32]) -> auth.LookupResult<Text> {
+  (id, _) = @tokens.find(it => it.hash, codec.hex(hash)) else return :unknown
+  :found(id, 0)
+}
+
+fn revoked() -> error.Error {
+  error.new(401, "This token was revoked.", code: "token_revoked")
+}
+
+fn wrong_role() -> error.Error {
+  error.forbidden("This token can't do that.", code: "wrong_role")
+}
+
+// Returns the id of the caller's wedding, and refuses anyone but its couple.
+fn State.admit_couple(self, caller_id: Str) -> Text {
+  token = @tokens.get(caller_id) else fail revoked()
+  if token.holder is not :couple { fail wrong_role() }
+  token.wedding_id
+}
+
+fn State.wedding(self, id: Str) -> Wedding {
+  @weddings.get(id) else panic("a wedding's tokens are removed with it")
+}
+
+// ## The couple
+
+// Starts a wedding, and returns the id of the couple's first token.
+pub fn State.start_wedding(edit self, edit tx: Tx, name: Name, hash: [u8; 32]) -> Text {
+  (wedding_id, id) = (tx.new_id(), tx.new_id())
+  @weddings.insert(wedding_id, Wedding(name))
+  @tokens.insert(id, Token { wedding_id, holder: :couple, label: name, hash: codec.hex(hash) })
+  id
+}
+
+pub fn State.plan(self, caller: SignedIn<Text>) -> Wedding {
+  claim if succeeds {
+    @tokens.row(caller.id) is some(token)
+      and token.holder is :couple
+      and @weddings.row(token.wedding_id) is some(own)
+      and identical(result, own)
+  }
+
+  @wedding(@admit_couple(caller.id))
+}
+
+pub fn State.remove_wedding(edit self, tx: Tx) {
+  wedding_id = @admit_couple(tx.user_id)
+  @weddings.remove(wedding_id)
+  for id in @tokens.all_with_key(it => it.wedding, wedding_id).keys() { @tokens.remove(id) }
+}
+
+// ## Tokens
+
+pub fn State.tokens_of(self, caller: SignedIn<Text>) -> List<(Text, Token)> {
+  @tokens.all_with_key(it => it.wedding, @admit_couple(caller.id)).to_list()
+}
+
+// Returns the new token's id.
+pub fn State.issue_token(
+  edit self,
+  edit tx: Tx,
+  holder: Holder,
+  label: Name,
+  hash: [u8; 32],
+) -> Text {
+  wedding_id = @admit_couple(tx.user_id)
+  if @tokens.count_by(it => it.wedding, wedding_id) >= max_tokens {
+    fail error.conflict("A wedding has at most {max_tokens} tokens.", code: "over_quota")
+  }
+
+  id = tx.new_id()
+  @tokens.insert(id, Token { wedding_id, holder, label, hash: codec.hex(hash) })
+  id
+}
+
+pub fn State.revoke_token(edit self, tx: Tx, id: Str) {
+  wedding_id = @admit_couple(tx.user_id)
+  token = error.found(@tokens.get(id))
+  if token.wedding_id != wedding_id { fail error.not_found() }
+
+  // This keeps a couple from locking themselves out.
+  if id == tx.user_id {
+    fail error.conflict("A token can't revoke itself.", code: "token_in_use")
+  }
+
+  @tokens.remove(id)
+}

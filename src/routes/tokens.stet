@@ -1,0 +1,58 @@
+// The routes by which a couple lets others in. A token's text is shown once, when it's issued.
+import json { Json }
+import server/auth
+import server/http { Created, Reply, Request, Response, SignedIn }
+import server/verbs { Verbs }
+import ../state { database, Holder }
+import ../wedding { Name }
+
+pub fn add_routes(edit router: http.Router<Text>) {
+  router.read("GET /tokens", list)
+  router.write("POST /tokens", issue)
+  router.write("DELETE /tokens/:id", revoke)
+}
+
+type Role = couple | caterer
+
+data TokenView is Json { id: Text, role: Role, label: Text }
+data Tokens is Json { tokens: List<TokenView> }
+
+fn view(id: Str, holder: Holder, label: Str) -> TokenView {
+  match holder {
+    :couple => TokenView { id, role: :couple, label }
+    :caterer => TokenView { id, role: :caterer, label }
+  }
+}
+
+fn list(caller: SignedIn<Text>, request: Request) -> Tokens {
+  database.read(request, state => {
+    Tokens {
+      tokens: state.tokens_of(caller).map(((id, token)) => view(id, token.holder, token.label)),
+    }
+  })
+}
+
+data NewToken is Json { role: Role, label: Name }
+
+fn NewToken.holder(self) -> Holder {
+  match @role {
+    :couple => :couple
+    :caterer => :caterer
+  }
+}
+
+fn issue(caller: SignedIn<Text>, request: Request, new: NewToken) -> Response {
+  holder = new.holder()
+  token = auth.new_token()
+  database.write(request, caller, (state, tx) => {
+    id = state.issue_token(edit tx, holder, new.label, token.hash)
+    Created(view(id, holder, new.label)).respond().with_token("token", token)
+  })
+}
+
+fn revoke(caller: SignedIn<Text>, request: Request, id: Str) -> Response {
+  database.write(request, caller, (state, tx) => {
+    state.revoke_token(tx, id)
+    http.empty(204)
+  })
+}
