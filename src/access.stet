@@ -29,6 +29,12 @@ fn State.wedding(self, id: Str) -> Wedding {
   @weddings.get(id) else panic("a wedding's tokens are removed with it")
 }
 
+fn State.change_wedding(edit self, id: Str, make_edit: fn(edit Wedding) fails Refusal) {
+  var wedding = @wedding(id)
+  make_edit(edit wedding) catch refusal { fail refusal.to_error() }
+  @weddings.put(id, wedding)
+}
+
 // ## The couple
 
 // Starts a wedding, and returns the id of the couple's first token.
@@ -48,6 +54,19 @@ pub fn State.plan(self, caller: SignedIn<Text>) -> Wedding {
   }
 
   @wedding(@admit_couple(caller.id))
+}
+
+pub fn State.change_plan(edit self, tx: Tx, make_edit: fn(edit Wedding) fails Refusal) {
+  @change_wedding(@admit_couple(tx.user_id), make_edit)
+}
+
+// A party's tokens go with it.
+pub fn State.remove_party(edit self, tx: Tx, party_id: Str) {
+  wedding_id = @admit_couple(tx.user_id)
+  @change_wedding(wedding_id, wedding => wedding.remove_party(party_id))
+  for (id, token) in @tokens.all_with_key(it => it.wedding, wedding_id).to_list() {
+    if token.holder == :party(party_id) { @tokens.remove(id) }
+  }
 }
 
 pub fn State.remove_wedding(edit self, tx: Tx) {
@@ -71,6 +90,10 @@ pub fn State.issue_token(
   hash: [u8; 32],
 ) -> Text {
   wedding_id = @admit_couple(tx.user_id)
+  if holder is :party(party_id) and not @wedding(wedding_id).parties.has(party_id) {
+    fail Refusal.no_such_party.to_error()
+  }
+
   if @tokens.count_by(it => it.wedding, wedding_id) >= max_tokens {
     fail error.conflict("A wedding has at most {max_tokens} tokens.", code: "over_quota")
   }

@@ -8,6 +8,7 @@ import server/auth
 import server/config
 import server/http
 import server/saved_state
+import ./routes/parties
 import ./routes/tokens
 import ./routes/weddings
 import ./state { database }
@@ -15,6 +16,7 @@ import ./state { database }
 fn add_routes(edit router: http.Router<Text>) {
   weddings.add_routes(edit router)
   tokens.add_routes(edit router)
+  parties.add_routes(edit router)
   router.health("/healthz", () => true)
 }
 

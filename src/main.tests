@@ -96,3 +96,67 @@ test "removing a wedding removes its tokens, and leaves other weddings" {
     expect stored_rows("weddings").size == 1 and stored_rows("tokens").size == 1
   })
 }
+
+// ## The guest list
+
+data Party { id: Text, client: TestClient, guests: List<Text> }
+
+fn invite(couple: TestClient, name: Str, guests: List<Text>) -> Party {
+  reply = couple.post("/parties", json.object().put("name", name).put("guests", guests).finish())
+  Party {
+    id: reply.text_at("id"),
+    client: signed_in(name, reply),
+    guests: List.filled_by(guests.size, i => reply.text_at("guests.{i}.id")),
+  }
+}
+
+test "a couple keeps a guest list" {
+  with_server(() => {
+    kim = start_wedding("kim")
+    expect kim.post("/parties", `{"name":"Nobody","guests":[]}`).status() == 400
+    smiths = invite(kim, "Smiths", ["Ann", "Bob"])
+    expect kim.post("/parties/{smiths.id}/guests", named("Cy")).status() == 201
+    expect is_refused(kim.post("/parties/x/guests", named("Di")), 404, "no_such_party")
+    expect kim.delete("/guests/{smiths.guests[0]}").status() == 204
+    expect kim.patch("/guests/{smiths.guests[1]}", named("Robert")).status() == 204
+    expect kim.patch("/parties/{smiths.id}", named("Smythes")).status() == 204
+    expect kim.patch("/wedding", named("Kim and Lee")).status() == 204
+
+    plan = kim.get("/wedding")
+    expect plan.text_at("name") == "Kim and Lee" and plan.text_at("parties.0.name") == "Smythes"
+    expect plan.int_at("parties.0.guests.size") == 2
+    expect plan.text_at("parties.0.guests.0.name") == "Robert"
+    expect plan.text_at("parties.0.guests.1.name") == "Cy"
+  })
+}
+
+test "a party can't add itself a place, and loses its tokens when it's removed" {
+  with_server(() => {
+    kim = start_wedding("kim")
+    (smiths, joneses) = (invite(kim, "Smiths", ["Ann"]), invite(kim, "Joneses", ["Di"]))
+    for_smiths =
+      json.object().put("role", "party").put("party", smiths.id).put("label", "Ann").finish()
+    ann = signed_in("ann", kim.post("/tokens", for_smiths))
+    expect is_refused(ann.post("/parties/{smiths.id}/guests", named("Bob")), 403, "wrong_role")
+    expect issue(kim, "party").status() == 400
+
+    expect kim.delete("/parties/{smiths.id}").status() == 204
+    expect ann.get("/wedding").status() == 401 and smiths.client.get("/wedding").status() == 401
+    expect joneses.client.get("/wedding").status() == 403
+    expect is_refused(kim.post("/tokens", for_smiths), 404, "no_such_party")
+  })
+}
+
+test "an invitation that's over the quota adds nobody" {
+  with_server(() => {
+    kim = start_wedding("kim")
+    _ = invite(kim, "Village", List.filled(1_999, "Guest"))
+    expect is_refused(
+      kim.post("/parties", `{"name":"Smiths","guests":["Ann","Bob"]}`),
+      409,
+      "over_quota",
+    )
+    expect kim.get("/wedding").int_at("parties.size") == 1
+    expect kim.post("/parties", `{"name":"Smiths","guests":["Ann"]}`).status() == 201
+  })
+}

@@ -8,9 +8,10 @@ import server/auth
 import server/http { SignedIn }
 import server/saved_state { Tx }
 import server/store
+import ./refusal { Refusal }
 import ./wedding { Name, Wedding }
 
-pub type Holder = couple | caterer
+pub type Holder = couple | party(Text) | caterer
 
 // A token is for one wedding. Only its hash is stored.
 pub data Token { wedding_id: Text, holder: Holder, label: Name, hash: Text }

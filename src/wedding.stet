@@ -1,12 +1,31 @@
-// One wedding's plan, and every way to change it. It knows nothing of HTTP or of the store.
+// One wedding's plan, and the rules that it always follows. The parts have every way to change it.
+// They know nothing of HTTP or of the store, and an edit that's refused changes nothing.
+part guest_list
+
 import unicode
 import server/store
+import ./refusal { Refusal }
+
+// Quotas, so that one couple can't fill the server.
+const max_parties = 2_000
+const max_guests = 2_000
 
 pub type Name = Text
   where it.size <= 200 and not unicode.trim(it).is_empty(), "must be 1 to 200 bytes, and not blank"
 
-pub type Wedding { pub readonly name: Name }
+// A named place in a party.
+pub data Guest { party_id: Text, name: Name }
+
+// Each map is keyed by id, and is in the order that its entries were added.
+pub type Wedding {
+  pub readonly name: Name,
+  pub readonly parties: Map<Text, Name> = Map(),
+  pub readonly guests: Map<Text, Guest> = Map(),
+}
+  claim every _, guest in @guests { @parties.has(guest.party_id) }
 
 pub Wedding is store.Row
 
 pub fn Wedding.new(take name: Name) -> Wedding { Wedding { name } }
+
+pub fn Wedding.rename(edit self, take name: Name) { @name = name }

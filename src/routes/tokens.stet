@@ -1,4 +1,5 @@
 // The routes by which a couple lets others in. A token's text is shown once, when it's issued.
+import error
 import json { Json }
 import server/auth
 import server/http { Created, Reply, Request, Response, SignedIn }
@@ -12,14 +13,15 @@ pub fn add_routes(edit router: http.Router<Text>) {
   router.write("DELETE /tokens/:id", revoke)
 }
 
-type Role = couple | caterer
+type Role = couple | party | caterer
 
-data TokenView is Json { id: Text, role: Role, label: Text }
+data TokenView is Json { id: Text, role: Role, party: Text? = none, label: Text }
 data Tokens is Json { tokens: List<TokenView> }
 
 fn view(id: Str, holder: Holder, label: Str) -> TokenView {
   match holder {
     :couple => TokenView { id, role: :couple, label }
+    :party(party) => TokenView { id, role: :party, party, label }
     :caterer => TokenView { id, role: :caterer, label }
   }
 }
@@ -32,12 +34,14 @@ fn list(caller: SignedIn<Text>, request: Request) -> Tokens {
   })
 }
 
-data NewToken is Json { role: Role, label: Name }
+data NewToken is Json { role: Role, party: Text? = none, label: Name }
 
 fn NewToken.holder(self) -> Holder {
-  match @role {
-    :couple => :couple
-    :caterer => :caterer
+  match (@role, @party) {
+    (:couple, none) => :couple
+    (:party, some(id)) => :party(id)
+    (:caterer, none) => :caterer
+    else => fail error.bad_request("A party's token needs a party, and no other may have one.")
   }
 }
 

@@ -6,18 +6,18 @@ import server/rate
 import server/rules
 import server/verbs { Verbs }
 import ../state { database }
-import ../wedding { Name }
+import ./plan { Named, PlanView }
 
 pub fn add_routes(edit router: http.Router<Text>) {
   router.write("POST /weddings", start)
   router.read("GET /wedding", show)
+  router.write("PATCH /wedding", rename)
   router.write("DELETE /wedding", remove)
 }
 
 type NewWeddings {}
 NewWeddings is http.Limit { rate = rate.Rate { name: "new_weddings", n: 10, per: 1h } }
 
-data Named is Json { name: Name }
 data Started is Json { name: Text, token_id: Text }
 
 fn start(_: Anyone<NewWeddings>, request: Request, new: Named) -> Response {
@@ -28,10 +28,12 @@ fn start(_: Anyone<NewWeddings>, request: Request, new: Named) -> Response {
   })
 }
 
-data WeddingView is Json { name: Text }
+fn show(caller: SignedIn<Text>, request: Request) -> PlanView {
+  database.read(request, state => plan.view(state.plan(caller)))
+}
 
-fn show(caller: SignedIn<Text>, request: Request) -> WeddingView {
-  database.read(request, state => WeddingView { name: state.plan(caller).name })
+fn rename(caller: SignedIn<Text>, request: Request, new: Named) -> Response {
+  plan.change(caller, request, wedding => wedding.rename(new.name))
 }
 
 fn remove(caller: SignedIn<Text>, request: Request) -> Response {

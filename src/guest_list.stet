@@ -1,0 +1,38 @@
+// The parties that are invited, and their named places.
+part of wedding
+
+pub fn Wedding.add_party(edit self, id: Str, name: Name) {
+  require not @parties.has(id)
+
+  if @parties.size >= max_parties { fail Refusal.over_quota }
+  @parties[id] = name
+}
+
+pub fn Wedding.rename_party(edit self, id: Str, name: Name) {
+  if not @parties.has(id) { fail Refusal.no_such_party }
+  @parties[id] = name
+}
+
+pub fn Wedding.remove_party(edit self, id: Str) {
+  if not @parties.has(id) { fail Refusal.no_such_party }
+  @guests.retain((_, guest) => guest.party_id != id)
+  @parties.retain((other, _) => other != id)
+}
+
+pub fn Wedding.add_guest(edit self, id: Str, party_id: Str, name: Name) {
+  require not @guests.has(id)
+
+  if not @parties.has(party_id) { fail Refusal.no_such_party }
+  if @guests.size >= max_guests { fail Refusal.over_quota }
+  @guests[id] = Guest { party_id, name }
+}
+
+pub fn Wedding.rename_guest(edit self, id: Str, name: Name) {
+  edit guest = @guests.get(id) else fail Refusal.no_such_guest
+  guest.name = name
+}
+
+pub fn Wedding.remove_guest(edit self, id: Str) {
+  if not @guests.has(id) { fail Refusal.no_such_guest }
+  @guests.retain((other, _) => other != id)
+}

@@ -1,0 +1,10 @@
+// The reasons that an edit to a wedding is refused, and what the client is told of each.
+import error
+
+pub table Refusal | status: u16 | message: Literal {
+  no_such_party   | 404         | "There's no such party."
+  no_such_guest   | 404         | "There's no such guest."
+  over_quota      | 409         | "The wedding has as many of those as it may."
+}
+
+pub fn Refusal.to_error(self) -> error.Error { error.new(@status, "{@message}", code: "{self}") }

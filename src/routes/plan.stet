@@ -1,0 +1,48 @@
+// What the couple's routes share: how they change the plan, and how they show it.
+import json { Json }
+import server/http { Created, Reply, Request, Response, SignedIn }
+import ../refusal { Refusal }
+import ../state { database }
+import ../wedding { Guest, Name, Wedding }
+
+pub data Named is Json { name: Name }
+
+// Makes an edit to the caller's wedding, if they're its couple, and responds with 204.
+pub fn change(
+  caller: SignedIn<Text>,
+  request: Request,
+  make_edit: fn(edit Wedding) fails Refusal,
+) -> Response {
+  database.write(request, caller, (state, tx) => {
+    state.change_plan(tx, make_edit)
+    http.empty(204)
+  })
+}
+
+data Added is Json { id: Text }
+
+// The same for an edit that adds something, which is given a new id. It responds with that id.
+pub fn add(
+  caller: SignedIn<Text>,
+  request: Request,
+  make_edit: fn(edit Wedding, Str) fails Refusal,
+) -> Response {
+  database.write(request, caller, (state, tx) => {
+    id = tx.new_id()
+    state.change_plan(tx, wedding => make_edit(edit wedding, id))
+    Created(Added { id }).respond()
+  })
+}
+
+pub data GuestView is Json { id: Text, name: Text }
+pub data PartyView is Json { id: Text, name: Text, guests: List<GuestView> }
+pub data PlanView is Json { name: Text, parties: List<PartyView> }
+
+pub fn guest_view(id: Str, guest: Guest) -> GuestView { GuestView { id, name: guest.name } }
+
+pub fn view(wedding: Wedding) -> PlanView {
+  var parties = Map<Text, PartyView>()
+  for id, name in wedding.parties { parties[id] = PartyView { id, name, guests: [] } }
+  for id, guest in wedding.guests { parties[guest.party_id].guests.push(guest_view(id, guest)) }
+  PlanView { name: wedding.name, parties: parties.values() }
+}
