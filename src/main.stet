@@ -8,6 +8,7 @@ import server/auth
 import server/config
 import server/http
 import server/saved_state
+import ./routes/meals
 import ./routes/parties
 import ./routes/tokens
 import ./routes/weddings
@@ -17,6 +18,7 @@ fn add_routes(edit router: http.Router<Text>) {
   weddings.add_routes(edit router)
   tokens.add_routes(edit router)
   parties.add_routes(edit router)
+  meals.add_routes(edit router)
   router.health("/healthz", () => true)
 }
 

@@ -160,3 +160,23 @@ test "an invitation that's over the quota adds nobody" {
     expect kim.post("/parties", `{"name":"Smiths","guests":["Ann"]}`).status() == 201
   })
 }
+
+// ## The menu and replies
+
+fn add_dish(couple: TestClient, name: Str) -> Text {
+  couple.post("/dishes", named(name)).text_at("id")
+}
+
+test "a couple keeps a menu" {
+  with_server(() => {
+    kim = start_wedding("kim")
+    (beef, fish, _) = (add_dish(kim, "Beef"), add_dish(kim, "Fish"), add_dish(kim, "Risotto"))
+    expect kim.patch("/dishes/{fish}", named("Trout")).status() == 204
+    expect kim.delete("/dishes/{beef}").status() == 204
+    expect is_refused(kim.delete("/dishes/{beef}"), 404, "no_such_dish")
+
+    plan = kim.get("/wedding")
+    expect plan.int_at("menu.size") == 2
+    expect plan.text_at("menu.0.name") == "Trout" and plan.text_at("menu.1.name") == "Risotto"
+  })
+}

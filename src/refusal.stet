@@ -4,6 +4,7 @@ import error
 pub table Refusal | status: u16 | message: Literal {
   no_such_party   | 404         | "There's no such party."
   no_such_guest   | 404         | "There's no such guest."
+  no_such_dish    | 404         | "There's no such dish."
   over_quota      | 409         | "The wedding has as many of those as it may."
 }
 

@@ -1,6 +1,6 @@
 // One wedding's plan, and the rules that it always follows. The parts have every way to change it.
 // They know nothing of HTTP or of the store, and an edit that's refused changes nothing.
-part guest_list
+part guest_list, menu
 
 import unicode
 import server/store
@@ -9,6 +9,7 @@ import ./refusal { Refusal }
 // Quotas, so that one couple can't fill the server.
 const max_parties = 2_000
 const max_guests = 2_000
+const max_dishes = 100
 
 pub type Name = Text
   where it.size <= 200 and not unicode.trim(it).is_empty(), "must be 1 to 200 bytes, and not blank"
@@ -21,6 +22,7 @@ pub type Wedding {
   pub readonly name: Name,
   pub readonly parties: Map<Text, Name> = Map(),
   pub readonly guests: Map<Text, Guest> = Map(),
+  pub readonly dishes: Map<Text, Name> = Map(),
 }
   claim every _, guest in @guests { @parties.has(guest.party_id) }
 

@@ -36,13 +36,18 @@ pub fn add(
 
 pub data GuestView is Json { id: Text, name: Text }
 pub data PartyView is Json { id: Text, name: Text, guests: List<GuestView> }
-pub data PlanView is Json { name: Text, parties: List<PartyView> }
+pub data DishView is Json { id: Text, name: Text }
+pub data PlanView is Json { name: Text, menu: List<DishView>, parties: List<PartyView> }
 
 pub fn guest_view(id: Str, guest: Guest) -> GuestView { GuestView { id, name: guest.name } }
+
+pub fn menu_view(dishes: Map<Text, Name>) -> List<DishView> {
+  dishes.map((id, name) => DishView { id, name })
+}
 
 pub fn view(wedding: Wedding) -> PlanView {
   var parties = Map<Text, PartyView>()
   for id, name in wedding.parties { parties[id] = PartyView { id, name, guests: [] } }
   for id, guest in wedding.guests { parties[guest.party_id].guests.push(guest_view(id, guest)) }
-  PlanView { name: wedding.name, parties: parties.values() }
+  PlanView { name: wedding.name, menu: menu_view(wedding.dishes), parties: parties.values() }
 }
