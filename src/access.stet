@@ -25,6 +25,13 @@ fn State.admit_couple(self, caller_id: Str) -> Text {
   token.wedding_id
 }
 
+// Returns the ids of the caller's wedding and party, and refuses anyone but a party.
+fn State.admit_party(self, caller_id: Str) -> (Text, Text) {
+  token = @tokens.get(caller_id) else fail revoked()
+  :party(party_id) = token.holder else fail wrong_role()
+  (token.wedding_id, party_id)
+}
+
 fn State.wedding(self, id: Str) -> Wedding {
   @weddings.get(id) else panic("a wedding's tokens are removed with it")
 }
@@ -73,6 +80,27 @@ pub fn State.remove_wedding(edit self, tx: Tx) {
   wedding_id = @admit_couple(tx.user_id)
   @weddings.remove(wedding_id)
   for id in @tokens.all_with_key(it => it.wedding, wedding_id).keys() { @tokens.remove(id) }
+}
+
+// ## A party
+
+pub fn State.invitation(self, caller: SignedIn<Text>) -> Invitation {
+  claim if succeeds {
+    @tokens.row(caller.id) is some(token)
+      and token.holder is :party(party_id)
+      and @weddings.row(token.wedding_id) is some(own)
+      and every id, guest in result.guests {
+        guest.party_id == party_id and own.guests.get(id) == guest
+      }
+  }
+
+  (wedding_id, party_id) = @admit_party(caller.id)
+  @wedding(wedding_id).invitation(party_id) else panic("a party's tokens are removed with it")
+}
+
+pub fn State.reply(edit self, tx: Tx, answers: Map<Text, Answer>) {
+  (wedding_id, party_id) = @admit_party(tx.user_id)
+  @change_wedding(wedding_id, wedding => wedding.reply(party_id, answers))
 }
 
 // ## Tokens

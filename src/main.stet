@@ -10,6 +10,7 @@ import server/http
 import server/saved_state
 import ./routes/meals
 import ./routes/parties
+import ./routes/replies
 import ./routes/tokens
 import ./routes/weddings
 import ./state { database }
@@ -19,6 +20,7 @@ fn add_routes(edit router: http.Router<Text>) {
   tokens.add_routes(edit router)
   parties.add_routes(edit router)
   meals.add_routes(edit router)
+  replies.add_routes(edit router)
   router.health("/healthz", () => true)
 }
 

@@ -180,3 +180,63 @@ test "a couple keeps a menu" {
     expect plan.text_at("menu.0.name") == "Trout" and plan.text_at("menu.1.name") == "Risotto"
   })
 }
+
+data Says is json.Json {
+  id: Text,
+  attending: Bool,
+  dish: Text? = none,
+  allergies: List<Text>? = none,
+}
+
+fn reply_body(answers: List<Says>) -> Text { json.object().put("guests", answers).finish() }
+
+fn Party.reply(self, answers: List<Says>) -> Reply {
+  @client.post("/invitation/reply", reply_body(answers))
+}
+
+fn accepts(id: Str, dish: Text? = none, allergies: List<Text>? = none) -> Says {
+  Says { id, attending: true, dish, allergies }
+}
+
+fn declines(id: Str) -> Says { Says { id, attending: false } }
+
+test "a party replies for its members, and a later reply keeps what it leaves out" {
+  with_server(() => {
+    kim = start_wedding("kim")
+    (beef, fish) = (add_dish(kim, "Beef"), add_dish(kim, "Fish"))
+    smiths = invite(kim, "Smiths", ["Ann", "Bob"])
+    ann = smiths.guests[0]
+    expect smiths.reply([accepts(ann, beef, ["nuts"])]).status() == 204
+    expect is_refused(kim.delete("/dishes/{beef}"), 409, "dish_is_chosen")
+    expect smiths.reply([declines(ann)]).status() == 204
+    expect kim.delete("/dishes/{beef}").status() == 204
+    expect is_refused(smiths.reply([accepts(ann, beef)]), 422, "not_on_menu")
+    expect kim.post("/parties/{smiths.id}/reply", reply_body([accepts(ann, fish)])).status() == 204
+    expect smiths.reply([accepts(ann)]).status() == 204
+
+    seen = smiths.client.get("/invitation")
+    expect seen.text_at("guests.0.attendance") == "attending"
+      and seen.text_at("guests.0.dish") == fish
+    expect seen.json_at("guests.0.allergies") == `["nuts"]`
+    expect seen.text_at("guests.1.attendance") == "awaited"
+    expect kim.get("/wedding").text_at("parties.0.guests.0.dish") == fish
+  })
+}
+
+test "a party can't accept for more than its named places, or see or answer for another's" {
+  with_server(() => {
+    kim = start_wedding("kim")
+    (smiths, joneses) = (invite(kim, "Smiths", ["Ann"]), invite(kim, "Joneses", ["Dinah"]))
+    (ann, dinah) = (smiths.guests[0], joneses.guests[0])
+    expect is_refused(smiths.reply([accepts(ann), accepts("plus one")]), 422, "not_in_party")
+    expect is_refused(smiths.reply([accepts(ann), accepts(dinah)]), 422, "not_in_party")
+    expect is_refused(smiths.reply([accepts(ann), accepts(ann)]), 400, "listed_twice")
+    expect is_refused(
+      smiths.client.post("/parties/{joneses.id}/reply", reply_body([accepts(dinah)])),
+      403,
+      "wrong_role",
+    )
+    expect not kim.get("/wedding").contains("attending")
+    expect not smiths.client.get("/invitation").contains("Dinah")
+  })
+}

@@ -15,5 +15,6 @@ pub fn Wedding.rename_dish(edit self, id: Str, name: Name) {
 
 pub fn Wedding.remove_dish(edit self, id: Str) {
   if not @dishes.has(id) { fail Refusal.no_such_dish }
+  if @guests.any((_, guest) => guest.dish_id == id) { fail Refusal.dish_is_chosen }
   @dishes.retain((other, _) => other != id)
 }

@@ -5,6 +5,9 @@ pub table Refusal | status: u16 | message: Literal {
   no_such_party   | 404         | "There's no such party."
   no_such_guest   | 404         | "There's no such guest."
   no_such_dish    | 404         | "There's no such dish."
+  not_in_party    | 422         | "A party can answer only for its own named places."
+  not_on_menu     | 422         | "That dish isn't on the menu."
+  dish_is_chosen  | 409         | "A guest has chosen that dish."
   over_quota      | 409         | "The wedding has as many of those as it may."
 }
 

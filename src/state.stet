@@ -9,7 +9,7 @@ import server/http { SignedIn }
 import server/saved_state { Tx }
 import server/store
 import ./refusal { Refusal }
-import ./wedding { Name, Wedding }
+import ./wedding { Answer, Invitation, Name, Wedding }
 
 pub type Holder = couple | party(Text) | caterer
 
@@ -41,11 +41,15 @@ pub State is saved_state.Stored {
     State { weddings, tokens } = after
     caller = before.tokens.get(tx.user_id)
 
-    only_own_wedding = weddings.all_changes(before.weddings, (id, old_wedding, _) => {
-      old_wedding is none or is_couple_of(caller, id)
+    only_own_wedding = weddings.all_changes(before.weddings, (id, old_wedding, new_wedding) => {
+      was = old_wedding else return true
+      is_couple_of(caller, id) or (new_wedding is some(now) and is_own_reply(caller, id, was, now))
     })
 
-    kept_own_wedding = tx.keeps_rule("only the couple changes their plan", only_own_wedding)
+    kept_own_wedding = tx.keeps_rule(
+      "only the couple changes their plan, but for a party's own replies",
+      only_own_wedding,
+    )
     proved require kept_own_wedding
 
     // A wedding's first token is made along with the wedding, when nobody is signed in.
@@ -70,4 +74,11 @@ pub State is saved_state.Stored {
 
 fn is_couple_of(caller: Token?, wedding_id: Str) -> Bool {
   caller is some(token) and token.holder is :couple and token.wedding_id == wedding_id
+}
+
+fn is_own_reply(caller: Token?, wedding_id: Str, was: Wedding, now: Wedding) -> Bool {
+  caller is some(token)
+    and token.holder is :party(party_id)
+    and token.wedding_id == wedding_id
+    and now.differs_only_in_replies_of(party_id, was)
 }

@@ -1,7 +1,8 @@
 // One wedding's plan, and the rules that it always follows. The parts have every way to change it.
 // They know nothing of HTTP or of the store, and an edit that's refused changes nothing.
-part guest_list, menu
+part guest_list, menu, replies
 
+import json { Json }
 import unicode
 import server/store
 import ./refusal { Refusal }
@@ -14,8 +15,22 @@ const max_dishes = 100
 pub type Name = Text
   where it.size <= 200 and not unicode.trim(it).is_empty(), "must be 1 to 200 bytes, and not blank"
 
-// A named place in a party.
-pub data Guest { party_id: Text, name: Name }
+pub type Allergy = Text
+  where it.size <= 100 and not unicode.trim(it).is_empty(), "must be 1 to 100 bytes, and not blank"
+
+pub type Allergies = List<Allergy> where it.size <= 20, "must be at most 20"
+
+pub type Attendance = awaited | attending | declined
+pub Attendance is Json
+
+// A named place in a party. A party's head count is just its places that are attending.
+pub data Guest {
+  party_id: Text,
+  name: Name,
+  attendance: Attendance = :awaited,
+  dish_id: Text? = none,
+  allergies: Allergies = [],
+}
 
 // Each map is keyed by id, and is in the order that its entries were added.
 pub type Wedding {
@@ -25,6 +40,10 @@ pub type Wedding {
   pub readonly dishes: Map<Text, Name> = Map(),
 }
   claim every _, guest in @guests { @parties.has(guest.party_id) }
+  // Only a guest who's coming has a dish, and it's on the menu.
+  claim every _, guest in @guests {
+    if guest.dish_id is some(id) { guest.attendance is :attending and @dishes.has(id) }
+  }
 
 pub Wedding is store.Row
 

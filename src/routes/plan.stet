@@ -3,7 +3,7 @@ import json { Json }
 import server/http { Created, Reply, Request, Response, SignedIn }
 import ../refusal { Refusal }
 import ../state { database }
-import ../wedding { Guest, Name, Wedding }
+import ../wedding { Allergies, Attendance, Guest, Name, Wedding }
 
 pub data Named is Json { name: Name }
 
@@ -34,12 +34,29 @@ pub fn add(
   })
 }
 
-pub data GuestView is Json { id: Text, name: Text }
+pub data GuestView {
+  id: Text,
+  name: Text,
+  attendance: Attendance,
+  dish: Text?,
+  allergies: Allergies,
+}
+
+pub GuestView is Json { writes_null = true }
+
 pub data PartyView is Json { id: Text, name: Text, guests: List<GuestView> }
 pub data DishView is Json { id: Text, name: Text }
 pub data PlanView is Json { name: Text, menu: List<DishView>, parties: List<PartyView> }
 
-pub fn guest_view(id: Str, guest: Guest) -> GuestView { GuestView { id, name: guest.name } }
+fn guest_view(id: Str, guest: Guest) -> GuestView {
+  GuestView {
+    id,
+    name: guest.name,
+    attendance: guest.attendance,
+    dish: guest.dish_id,
+    allergies: guest.allergies,
+  }
+}
 
 pub fn menu_view(dishes: Map<Text, Name>) -> List<DishView> {
   dishes.map((id, name) => DishView { id, name })

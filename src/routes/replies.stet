@@ -1,0 +1,81 @@
+// The routes by which a party sees its invitation and replies to it.
+import error
+import json { Json }
+import server/http { Request, Response, SignedIn }
+import server/verbs { Verbs }
+import ../state { database }
+import ../wedding { Allergies, Answer, Attendance }
+import ./plan { DishView }
+
+pub fn add_routes(edit router: http.Router<Text>) {
+  router.read("GET /invitation", show)
+  router.write("POST /invitation/reply", reply)
+  router.write("POST /parties/:id/reply", reply_for_party)
+}
+
+// This isn't the couple's view of a guest, so that what's added there stays hidden from parties.
+data MemberView { id: Text, name: Text, attendance: Attendance, dish: Text?, allergies: Allergies }
+MemberView is Json { writes_null = true }
+
+data InvitationView is Json {
+  wedding: Text,
+  party: Text,
+  menu: List<DishView>,
+  guests: List<MemberView>,
+}
+
+fn show(caller: SignedIn<Text>, request: Request) -> InvitationView {
+  invitation = database.read(request, state => state.invitation(caller))
+  InvitationView {
+    wedding: invitation.wedding_name,
+    party: invitation.party_name,
+    menu: plan.menu_view(invitation.dishes),
+    guests: invitation.guests.map((id, guest) => MemberView {
+      id,
+      name: guest.name,
+      attendance: guest.attendance,
+      dish: guest.dish_id,
+      allergies: guest.allergies,
+    }),
+  }
+}
+
+data NewAnswer is Json {
+  id: Text,
+  attending: Bool,
+  dish: Text? = none,
+  allergies: Allergies? = none,
+}
+
+data NewReply is Json { guests: List<NewAnswer> }
+
+fn NewReply.answers(self) -> Map<Text, Answer> {
+  var answers = Map<Text, Answer>()
+  for guest in @guests {
+    if answers.has(guest.id) {
+      fail error.bad_request("A guest is listed twice.", code: "listed_twice")
+    }
+
+    answers[guest.id] = Answer {
+      is_attending: guest.attending,
+      dish_id: guest.dish,
+      allergies: guest.allergies,
+    }
+  }
+
+  answers
+}
+
+fn reply(caller: SignedIn<Text>, request: Request, new: NewReply) -> Response {
+  answers = new.answers()
+  database.write(request, caller, (state, tx) => {
+    state.reply(tx, answers)
+    http.empty(204)
+  })
+}
+
+// The couple records a reply that came by post or by phone.
+fn reply_for_party(caller: SignedIn<Text>, request: Request, id: Str, new: NewReply) -> Response {
+  answers = new.answers()
+  plan.change(caller, request, wedding => wedding.reply(id, answers))
+}
