@@ -100,7 +100,9 @@ pub fn State.invitation(self, caller: SignedIn<Text>) -> Invitation {
 
 pub fn State.reply(edit self, tx: Tx, answers: Map<Text, Answer>) {
   (wedding_id, party_id) = @admit_party(tx.user_id)
-  @change_wedding(wedding_id, wedding => wedding.reply(party_id, answers))
+  @change_wedding(wedding_id, wedding => {
+    wedding.reply(party_id, answers) catch refusal { fail refusal.for_party() }
+  })
 }
 
 // ## Tokens

@@ -11,6 +11,7 @@ import server/saved_state
 import ./routes/meals
 import ./routes/parties
 import ./routes/replies
+import ./routes/seating
 import ./routes/tokens
 import ./routes/weddings
 import ./state { database }
@@ -21,6 +22,7 @@ fn add_routes(edit router: http.Router<Text>) {
   parties.add_routes(edit router)
   meals.add_routes(edit router)
   replies.add_routes(edit router)
+  seating.add_routes(edit router)
   router.health("/healthz", () => true)
 }
 

@@ -240,3 +240,62 @@ test "a party can't accept for more than its named places, or see or answer for 
     expect not smiths.client.get("/invitation").contains("Dinah")
   })
 }
+
+// ## Seating
+
+fn add_table(couple: TestClient, seats: Int) -> Text {
+  couple.post(
+    "/tables",
+    json.object().put("name", "{couple.name} table").put("seats", seats).finish(),
+  ).text_at("id")
+}
+
+fn seat(couple: TestClient, guest: Str, table: Str) -> Reply {
+  couple.put("/guests/{guest}/seat", json.object().put("table", table).finish())
+}
+
+fn pair(first: Str, second: Str) -> Text {
+  json.object().put("first", first).put("second", second).finish()
+}
+
+test "guests are moved and swapped, and a table is never overfull" {
+  with_server(() => {
+    kim = start_wedding("kim")
+    [ann, bob, cy] =
+      invite(kim, "Smiths", ["Ann", "Bob", "Cy"]).guests else panic("three were invited")
+    (small, large) = (add_table(kim, 1), add_table(kim, 2))
+    for (guest, table) in [(ann, small), (bob, large), (cy, large)] {
+      expect seat(kim, guest, table).status() == 204
+    }
+
+    expect is_refused(seat(kim, ann, large), 409, "table_full")
+    expect is_refused(kim.patch("/tables/{large}", `{"seats":1}`), 409, "table_full")
+    expect kim.post("/swaps", pair(ann, bob)).status() == 204
+    expect kim.get("/wedding").text_at("tables.0.guests.0") == bob
+
+    expect kim.delete("/tables/{small}").status() == 204
+    expect kim.get("/wedding").json_at("parties.0.guests.1.table") == "null"
+    expect kim.patch("/tables/{large}", `{"seats":3}`).status() == 204
+    expect seat(kim, bob, large).status() == 204
+  })
+}
+
+test "a guest who declines frees a seat, and can return only while there's room" {
+  with_server(() => {
+    kim = start_wedding("kim")
+    smiths = invite(kim, "Smiths", ["Ann", "Bob"])
+    (ann, bob, table) = (smiths.guests[0], smiths.guests[1], add_table(kim, 1))
+    expect seat(kim, ann, table).status() == 204 and smiths.reply([declines(ann)]).status() == 204
+    expect is_refused(seat(kim, ann, table), 409, "guest_declined")
+    expect seat(kim, bob, table).status() == 204
+    expect is_refused(smiths.reply([accepts(ann)]), 409, "ask_the_couple")
+
+    // A reply is judged as a whole, whatever order its answers come in.
+    expect smiths.reply([accepts(ann), declines(bob)]).status() == 204
+    expect kim.get("/wedding").json_at("tables.0.guests") == json.encode([ann])
+    expect not smiths.client.get("/invitation").contains(table)
+
+    expect kim.delete("/guests/{bob}/seat").status() == 204
+    expect smiths.reply([accepts(bob)]).status() == 204
+  })
+}

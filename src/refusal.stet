@@ -5,10 +5,20 @@ pub table Refusal | status: u16 | message: Literal {
   no_such_party   | 404         | "There's no such party."
   no_such_guest   | 404         | "There's no such guest."
   no_such_dish    | 404         | "There's no such dish."
+  no_such_table   | 404         | "There's no such table."
+  same_guest      | 422         | "That takes two different guests."
   not_in_party    | 422         | "A party can answer only for its own named places."
   not_on_menu     | 422         | "That dish isn't on the menu."
   dish_is_chosen  | 409         | "A guest has chosen that dish."
+  guest_declined  | 409         | "That guest has declined."
+  table_full      | 409         | "A table would have more guests than seats."
+  ask_the_couple  | 409         | "The seating has changed since you declined. Please ask the couple."
   over_quota      | 409         | "The wedding has as many of those as it may."
+}
+
+// A party isn't told about the seating plan.
+pub fn Refusal.for_party(self) -> Refusal {
+  if self is :table_full { :ask_the_couple } else { self }
 }
 
 pub fn Refusal.to_error(self) -> error.Error { error.new(@status, "{@message}", code: "{self}") }

@@ -53,16 +53,19 @@ pub fn Wedding.reply(edit self, party_id: Str, answers: Map<Text, Answer>) {
     if answer.dish_id is some(dish_id) and not @dishes.has(dish_id) { fail Refusal.not_on_menu }
   }
 
-  @guests = with_answers(@guests, answers)
+  proposed = with_answers(@guests, answers)
+  @check_seating(proposed)
+  @guests = proposed
 }
 
 // Returns whether this is `was`, but for the attendance, dishes and allergies of one party.
 pub fn Wedding.differs_only_in_replies_of(self, party_id: Str, was: Wedding) -> Bool {
   // A new field won't compile until it's listed here.
-  Wedding { name, parties, guests, dishes } = self
+  Wedding { name, parties, guests, dishes, tables } = self
   name == was.name
     and parties == was.parties
     and dishes == was.dishes
+    and tables == was.tables
     and (every id, _ in guests { was.guests.has(id) })
     and (every id, before in was.guests {
       guests.get(id) is some(now)
@@ -71,7 +74,7 @@ pub fn Wedding.differs_only_in_replies_of(self, party_id: Str, was: Wedding) -> 
 }
 
 fn Guest.is_same_place(self, other: Guest) -> Bool {
-  @party_id == other.party_id and @name == other.name
+  @party_id == other.party_id and @name == other.name and @table_id == other.table_id
 }
 
 // All that a party may see.

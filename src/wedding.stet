@@ -1,6 +1,6 @@
 // One wedding's plan, and the rules that it always follows. The parts have every way to change it.
 // They know nothing of HTTP or of the store, and an edit that's refused changes nothing.
-part guest_list, menu, replies
+part guest_list, menu, replies, seating
 
 import json { Json }
 import unicode
@@ -11,6 +11,7 @@ import ./refusal { Refusal }
 const max_parties = 2_000
 const max_guests = 2_000
 const max_dishes = 100
+const max_tables = 500
 
 pub type Name = Text
   where it.size <= 200 and not unicode.trim(it).is_empty(), "must be 1 to 200 bytes, and not blank"
@@ -30,7 +31,11 @@ pub data Guest {
   attendance: Attendance = :awaited,
   dish_id: Text? = none,
   allergies: Allergies = [],
+  table_id: Text? = none,  // A guest who declines keeps this, and returns to it if they accept.
 }
+
+pub type Seats = Int where 1 <= it <= max_guests
+pub data Table { name: Name, seats: Seats }
 
 // Each map is keyed by id, and is in the order that its entries were added.
 pub type Wedding {
@@ -38,12 +43,18 @@ pub type Wedding {
   pub readonly parties: Map<Text, Name> = Map(),
   pub readonly guests: Map<Text, Guest> = Map(),
   pub readonly dishes: Map<Text, Name> = Map(),
+  pub readonly tables: Map<Text, Table> = Map(),
 }
   claim every _, guest in @guests { @parties.has(guest.party_id) }
   // Only a guest who's coming has a dish, and it's on the menu.
   claim every _, guest in @guests {
     if guest.dish_id is some(id) { guest.attendance is :attending and @dishes.has(id) }
   }
+  claim every _, guest in @guests {
+    if guest.table_id is some(id) { @tables.has(id) }
+  }
+  // No table has more guests than seats.
+  claim every id, table in @tables { head_count(@guests, id) <= table.seats }
 
 pub Wedding is store.Row
 

@@ -40,13 +40,23 @@ pub data GuestView {
   attendance: Attendance,
   dish: Text?,
   allergies: Allergies,
+  table: Text?,
 }
 
 pub GuestView is Json { writes_null = true }
 
 pub data PartyView is Json { id: Text, name: Text, guests: List<GuestView> }
 pub data DishView is Json { id: Text, name: Text }
-pub data PlanView is Json { name: Text, menu: List<DishView>, parties: List<PartyView> }
+
+// Its guests are the ids of those who sit there, which leaves out any who have declined.
+pub data TableView is Json { id: Text, name: Text, seats: Int, guests: List<Text> }
+
+pub data PlanView is Json {
+  name: Text,
+  menu: List<DishView>,
+  parties: List<PartyView>,
+  tables: List<TableView>,
+}
 
 fn guest_view(id: Str, guest: Guest) -> GuestView {
   GuestView {
@@ -55,6 +65,7 @@ fn guest_view(id: Str, guest: Guest) -> GuestView {
     attendance: guest.attendance,
     dish: guest.dish_id,
     allergies: guest.allergies,
+    table: guest.table_id,
   }
 }
 
@@ -66,5 +77,20 @@ pub fn view(wedding: Wedding) -> PlanView {
   var parties = Map<Text, PartyView>()
   for id, name in wedding.parties { parties[id] = PartyView { id, name, guests: [] } }
   for id, guest in wedding.guests { parties[guest.party_id].guests.push(guest_view(id, guest)) }
-  PlanView { name: wedding.name, menu: menu_view(wedding.dishes), parties: parties.values() }
+
+  var tables = Map<Text, TableView>()
+  for id, table in wedding.tables {
+    tables[id] = TableView { id, name: table.name, seats: table.seats, guests: [] }
+  }
+
+  for id, guest in wedding.guests {
+    if guest.seat() is some(table_id) { tables[table_id].guests.push(id) }
+  }
+
+  PlanView {
+    name: wedding.name,
+    menu: menu_view(wedding.dishes),
+    parties: parties.values(),
+    tables: tables.values(),
+  }
 }

@@ -1,0 +1,48 @@
+// The couple's routes for the seating plan.
+import json { Json }
+import server/http { Request, Response, SignedIn }
+import server/verbs { Verbs }
+import ../wedding { Name, Seats, Table }
+import ./plan
+
+pub fn add_routes(edit router: http.Router<Text>) {
+  router.write("POST /tables", add_table)
+  router.write("PATCH /tables/:id", change_table)
+  router.write("DELETE /tables/:id", remove_table)
+  router.write("PUT /guests/:id/seat", seat)
+  router.write("DELETE /guests/:id/seat", unseat)
+  router.write("POST /swaps", swap_guests)
+}
+
+data NewTable is Json { name: Name, seats: Seats }
+
+fn add_table(caller: SignedIn<Text>, request: Request, new: NewTable) -> Response {
+  table = Table { name: new.name, seats: new.seats }
+  plan.add(caller, request, (wedding, id) => wedding.add_table(id, table))
+}
+
+data TableChanges is Json { name: Name? = none, seats: Seats? = none }
+
+fn change_table(caller: SignedIn<Text>, request: Request, id: Str, new: TableChanges) -> Response {
+  plan.change(caller, request, wedding => wedding.change_table(id, new.name, new.seats))
+}
+
+fn remove_table(caller: SignedIn<Text>, request: Request, id: Str) -> Response {
+  plan.change(caller, request, wedding => wedding.remove_table(id))
+}
+
+data NewSeat is Json { table: Text }
+
+fn seat(caller: SignedIn<Text>, request: Request, id: Str, new: NewSeat) -> Response {
+  plan.change(caller, request, wedding => wedding.move_guest(id, new.table))
+}
+
+fn unseat(caller: SignedIn<Text>, request: Request, id: Str) -> Response {
+  plan.change(caller, request, wedding => wedding.move_guest(id, none))
+}
+
+data TwoGuests is Json { first: Text, second: Text }
+
+fn swap_guests(caller: SignedIn<Text>, request: Request, pair: TwoGuests) -> Response {
+  plan.change(caller, request, wedding => wedding.swap_guests(pair.first, pair.second))
+}
