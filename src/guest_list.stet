@@ -15,6 +15,12 @@ pub fn Wedding.rename_party(edit self, id: Str, name: Name) {
 
 pub fn Wedding.remove_party(edit self, id: Str) {
   if not @parties.has(id) { fail Refusal.no_such_party }
+  if @keep_apart.any(
+    (_, pair) => @guests[pair.first].party_id == id or @guests[pair.second].party_id == id
+  ) {
+    fail Refusal.guest_has_rule
+  }
+
   @guests.retain((_, guest) => guest.party_id != id)
   @parties.retain((other, _) => other != id)
 }
@@ -32,7 +38,9 @@ pub fn Wedding.rename_guest(edit self, id: Str, name: Name) {
   guest.name = name
 }
 
+// A guest with a keep-apart rule can't be removed, or inviting them again would shed the rule.
 pub fn Wedding.remove_guest(edit self, id: Str) {
   if not @guests.has(id) { fail Refusal.no_such_guest }
+  if @keep_apart.any((_, pair) => pair.has(id)) { fail Refusal.guest_has_rule }
   @guests.retain((other, _) => other != id)
 }

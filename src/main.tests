@@ -2,7 +2,8 @@
 import json
 import tasks
 import server/scenarios {
-  Reply, TestClient, anonymous, as_user, count_writes_containing, stored_rows, wait,
+  Reply, TestClient, anonymous, as_user, count_writes_containing, power_loss, start, stored_rows,
+  wait,
 }
 
 with scenarios
@@ -297,5 +298,94 @@ test "a guest who declines frees a seat, and can return only while there's room"
 
     expect kim.delete("/guests/{bob}/seat").status() == 204
     expect smiths.reply([accepts(bob)]).status() == 204
+  })
+}
+
+// ## Keeping guests apart
+
+// Ann and Di must be kept apart. Ann and Bob sit at the first table, and Di at the second.
+data Feud {
+  couple: TestClient,
+  smiths: Party,
+  joneses: Party,
+  ann: Text,
+  bob: Text,
+  di: Text,
+  tables: List<Text>,
+  rule: Text,
+}
+
+fn set_up_feud() -> Feud {
+  kim = start_wedding("kim")
+  (smiths, joneses) = (invite(kim, "Smiths", ["Ann", "Bob"]), invite(kim, "Joneses", ["Di"]))
+  (ann, bob, di) = (smiths.guests[0], smiths.guests[1], joneses.guests[0])
+  tables = List.filled_by(3, _ => add_table(kim, 8))
+  for (guest, at) in [(ann, 0), (bob, 0), (di, 1)] {
+    expect seat(kim, guest, tables[at]).status() == 204
+  }
+
+  rule = kim.post("/keep-apart", pair(ann, di)).text_at("id")
+  Feud { couple: kim, smiths, joneses, ann, bob, di, tables, rule }
+}
+
+test "a move, a swap or a new rule that would put a pair together is refused" {
+  with_server(() => {
+    Feud { couple, ann, bob, di, tables, .. } = set_up_feud()
+    before = couple.get("/wedding").body
+    expect is_refused(seat(couple, di, tables[0]), 409, "kept_apart")
+    expect is_refused(couple.post("/swaps", pair(bob, di)), 409, "kept_apart")
+    expect is_refused(couple.post("/keep-apart", pair(ann, bob)), 409, "kept_apart")
+    expect is_refused(couple.post("/keep-apart", pair(di, ann)), 409, "rule_exists")
+    expect is_refused(couple.post("/keep-apart", pair(di, di)), 422, "same_guest")
+    expect couple.get("/wedding").body == before
+
+    // The pair themselves may trade places.
+    expect couple.post("/swaps", pair(ann, di)).status() == 204
+  })
+}
+
+test "a changed reply that would put a pair together is refused, and only the couple learns why" {
+  with_server(() => {
+    Feud { couple, smiths, ann, di, tables, .. } = set_up_feud()
+    expect smiths.reply([declines(ann)]).status() == 204
+    expect seat(couple, di, tables[0]).status() == 204
+    expect is_refused(smiths.reply([accepts(ann)]), 409, "ask_the_couple")
+    expect is_refused(
+      couple.post("/parties/{smiths.id}/reply", reply_body([accepts(ann)])),
+      409,
+      "kept_apart",
+    )
+
+    expect seat(couple, di, tables[1]).status() == 204
+    expect smiths.reply([accepts(ann)]).status() == 204
+  })
+}
+
+test "a rule outlasts a new name, a removal and a power cut, until it's removed itself" {
+  with_server(() => {
+    Feud { couple, joneses, ann, di, tables, rule, .. } = set_up_feud()
+    expect couple.patch("/guests/{ann}", named("Annie")).status() == 204
+    expect is_refused(couple.delete("/guests/{ann}"), 409, "guest_has_rule")
+    expect is_refused(couple.delete("/parties/{joneses.id}"), 409, "guest_has_rule")
+    expect couple.delete("/tables/{tables[1]}").status() == 204
+    power_loss()
+    start([])
+    expect is_refused(seat(couple, di, tables[0]), 409, "kept_apart")
+
+    expect couple.delete("/keep-apart/{rule}").status() == 204
+    expect seat(couple, di, tables[0]).status() == 204
+  })
+}
+
+test "when a move and a changed reply race for one table, only one gets it" {
+  with_server(() => {
+    Feud { couple, smiths, ann, di, tables, .. } = set_up_feud()
+    expect smiths.reply([declines(ann)]).status() == 204
+    (moved, replied) = simulate(
+      only: [],
+      () => tasks.all(() => seat(couple, di, tables[0]), () => smiths.reply([accepts(ann)])),
+    )
+    expect (moved.status(), replied.status()) is (204, 409) | (409, 204)
+    expect couple.get("/wedding").int_at("tables.0.guests.size") == 2
   })
 }

@@ -6,19 +6,23 @@ pub table Refusal | status: u16 | message: Literal {
   no_such_guest   | 404         | "There's no such guest."
   no_such_dish    | 404         | "There's no such dish."
   no_such_table   | 404         | "There's no such table."
+  no_such_rule    | 404         | "There's no such rule."
   same_guest      | 422         | "That takes two different guests."
   not_in_party    | 422         | "A party can answer only for its own named places."
   not_on_menu     | 422         | "That dish isn't on the menu."
   dish_is_chosen  | 409         | "A guest has chosen that dish."
   guest_declined  | 409         | "That guest has declined."
   table_full      | 409         | "A table would have more guests than seats."
+  kept_apart      | 409         | "Two guests who must be kept apart would share a table."
+  rule_exists     | 409         | "Those two are already kept apart."
+  guest_has_rule  | 409         | "Remove the guest's keep-apart rules first."
   ask_the_couple  | 409         | "The seating has changed since you declined. Please ask the couple."
   over_quota      | 409         | "The wedding has as many of those as it may."
 }
 
-// A party isn't told about the seating plan.
+// A party isn't told about the seating plan, least of all that one of them has a keep-apart rule.
 pub fn Refusal.for_party(self) -> Refusal {
-  if self is :table_full { :ask_the_couple } else { self }
+  if self is :table_full | :kept_apart { :ask_the_couple } else { self }
 }
 
 pub fn Refusal.to_error(self) -> error.Error { error.new(@status, "{@message}", code: "{self}") }

@@ -61,11 +61,12 @@ pub fn Wedding.reply(edit self, party_id: Str, answers: Map<Text, Answer>) {
 // Returns whether this is `was`, but for the attendance, dishes and allergies of one party.
 pub fn Wedding.differs_only_in_replies_of(self, party_id: Str, was: Wedding) -> Bool {
   // A new field won't compile until it's listed here.
-  Wedding { name, parties, guests, dishes, tables } = self
+  Wedding { name, parties, guests, dishes, tables, keep_apart } = self
   name == was.name
     and parties == was.parties
     and dishes == was.dishes
     and tables == was.tables
+    and keep_apart == was.keep_apart
     and (every id, _ in guests { was.guests.has(id) })
     and (every id, before in was.guests {
       guests.get(id) is some(now)

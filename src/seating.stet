@@ -13,8 +13,11 @@ fn head_count(guests: Map<Text, Guest>, table_id: Str) -> Int {
 // Refuses a proposed guest list if its seating breaks a rule. Judging the whole of an edit lets two
 // guests trade the last seats, which neither could do alone.
 fn Wedding.check_seating(self, proposed: Map<Text, Guest>) {
-  claim succeeds == every id, table in @tables { head_count(proposed, id) <= table.seats }
+  claim succeeds
+    == ((every id, table in @tables { head_count(proposed, id) <= table.seats })
+      and (every _, pair in @keep_apart { not pair.sits_together(proposed) }))
 
+  if @keep_apart.any((_, pair) => pair.sits_together(proposed)) { fail Refusal.kept_apart }
   if @tables.any((id, table) => head_count(proposed, id) > table.seats) { fail Refusal.table_full }
 }
 

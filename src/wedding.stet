@@ -1,6 +1,6 @@
 // One wedding's plan, and the rules that it always follows. The parts have every way to change it.
 // They know nothing of HTTP or of the store, and an edit that's refused changes nothing.
-part guest_list, menu, replies, seating
+part guest_list, menu, replies, seating, keep_apart
 
 import json { Json }
 import unicode
@@ -12,6 +12,7 @@ const max_parties = 2_000
 const max_guests = 2_000
 const max_dishes = 100
 const max_tables = 500
+const max_rules = 5_000
 
 pub type Name = Text
   where it.size <= 200 and not unicode.trim(it).is_empty(), "must be 1 to 200 bytes, and not blank"
@@ -37,6 +38,9 @@ pub data Guest {
 pub type Seats = Int where 1 <= it <= max_guests
 pub data Table { name: Name, seats: Seats }
 
+// The ids of two guests.
+pub data Pair { first: Text, second: Text }
+
 // Each map is keyed by id, and is in the order that its entries were added.
 pub type Wedding {
   pub readonly name: Name,
@@ -44,6 +48,7 @@ pub type Wedding {
   pub readonly guests: Map<Text, Guest> = Map(),
   pub readonly dishes: Map<Text, Name> = Map(),
   pub readonly tables: Map<Text, Table> = Map(),
+  pub readonly keep_apart: Map<Text, Pair> = Map(),
 }
   claim every _, guest in @guests { @parties.has(guest.party_id) }
   // Only a guest who's coming has a dish, and it's on the menu.
@@ -55,6 +60,19 @@ pub type Wedding {
   }
   // No table has more guests than seats.
   claim every id, table in @tables { head_count(@guests, id) <= table.seats }
+  // Both guests of a rule are on the list, and they share a table only if one has declined.
+  claim every _, pair in @keep_apart {
+    @guests.get(pair.first) is some(first)
+      and @guests.get(pair.second) is some(second)
+      and (first.table_id is none
+        or first.table_id != second.table_id
+        or first.attendance is :declined
+        or second.attendance is :declined)
+  }
+  // No other edit erases or alters a rule.
+  claim every method except [remove_rule] {
+    every id, pair in old @keep_apart { @keep_apart.get(id) == pair }
+  }
 
 pub Wedding is store.Row
 

@@ -51,11 +51,14 @@ pub data DishView is Json { id: Text, name: Text }
 // Its guests are the ids of those who sit there, which leaves out any who have declined.
 pub data TableView is Json { id: Text, name: Text, seats: Int, guests: List<Text> }
 
+pub data RuleView is Json { id: Text, first: Text, second: Text }
+
 pub data PlanView is Json {
   name: Text,
   menu: List<DishView>,
   parties: List<PartyView>,
   tables: List<TableView>,
+  keep_apart: List<RuleView>,
 }
 
 fn guest_view(id: Str, guest: Guest) -> GuestView {
@@ -92,5 +95,10 @@ pub fn view(wedding: Wedding) -> PlanView {
     menu: menu_view(wedding.dishes),
     parties: parties.values(),
     tables: tables.values(),
+    keep_apart: wedding.keep_apart.map((id, pair) => RuleView {
+      id,
+      first: pair.first,
+      second: pair.second,
+    }),
   }
 }

@@ -2,7 +2,7 @@
 import json { Json }
 import server/http { Request, Response, SignedIn }
 import server/verbs { Verbs }
-import ../wedding { Name, Seats, Table }
+import ../wedding { Name, Pair, Seats, Table }
 import ./plan
 
 pub fn add_routes(edit router: http.Router<Text>) {
@@ -12,6 +12,8 @@ pub fn add_routes(edit router: http.Router<Text>) {
   router.write("PUT /guests/:id/seat", seat)
   router.write("DELETE /guests/:id/seat", unseat)
   router.write("POST /swaps", swap_guests)
+  router.write("POST /keep-apart", add_rule)
+  router.write("DELETE /keep-apart/:id", remove_rule)
 }
 
 data NewTable is Json { name: Name, seats: Seats }
@@ -45,4 +47,13 @@ data TwoGuests is Json { first: Text, second: Text }
 
 fn swap_guests(caller: SignedIn<Text>, request: Request, pair: TwoGuests) -> Response {
   plan.change(caller, request, wedding => wedding.swap_guests(pair.first, pair.second))
+}
+
+fn add_rule(caller: SignedIn<Text>, request: Request, new: TwoGuests) -> Response {
+  pair = Pair { first: new.first, second: new.second }
+  plan.add(caller, request, (wedding, id) => wedding.add_rule(id, pair))
+}
+
+fn remove_rule(caller: SignedIn<Text>, request: Request, id: Str) -> Response {
+  plan.change(caller, request, wedding => wedding.remove_rule(id))
 }

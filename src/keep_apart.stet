@@ -1,0 +1,34 @@
+// The pairs of guests who must be at different tables. A rule names its guests by id, so renaming
+// one doesn't touch it.
+part of wedding
+
+fn Pair.has(self, guest_id: Str) -> Bool { @first == guest_id or @second == guest_id }
+
+fn Pair.sits_together(self, guests: Map<Text, Guest>) -> Bool {
+  guests.get(@first)?.seat() is some(table_id) and guests.get(@second)?.seat() == table_id
+}
+
+pub fn Wedding.add_rule(edit self, id: Str, pair: Pair) {
+  require not @keep_apart.has(id)
+  claim if succeeds { @keep_apart.get(id) == pair }
+
+  // Nobody is moved to make way for a rule, so one that the seating breaks has to be refused.
+  claim identical(@guests, old @guests)
+
+  if not @guests.has(pair.first) or not @guests.has(pair.second) { fail Refusal.no_such_guest }
+  if pair.first == pair.second { fail Refusal.same_guest }
+  if @keep_apart.any((_, other) => other.has(pair.first) and other.has(pair.second)) {
+    fail Refusal.rule_exists
+  }
+
+  if pair.sits_together(@guests) { fail Refusal.kept_apart }
+  if @keep_apart.size >= max_rules { fail Refusal.over_quota }
+  @keep_apart[id] = pair
+}
+
+pub fn Wedding.remove_rule(edit self, id: Str) {
+  claim every other, pair in old @keep_apart { other == id or @keep_apart.get(other) == pair }
+
+  if not @keep_apart.has(id) { fail Refusal.no_such_rule }
+  @keep_apart.retain((other, _) => other != id)
+}
