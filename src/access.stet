@@ -105,6 +105,24 @@ pub fn State.reply(edit self, tx: Tx, answers: Map<Text, Answer>) {
   })
 }
 
+// ## A caterer
+
+// The couple may look too, to see what their caterers do.
+pub fn State.order(self, caller: SignedIn<Text>) -> Order {
+  claim if succeeds {
+    @tokens.row(caller.id) is some(token)
+      and token.holder is not :party(_)
+      and @weddings.row(token.wedding_id) is some(own)
+      and own.are_meals_closed
+  }
+
+  token = @tokens.get(caller.id) else fail revoked()
+  match token.holder {
+    :couple | :caterer => @wedding(token.wedding_id).order() else fail Refusal.meals_open.to_error()
+    :party(_) => fail wrong_role()
+  }
+}
+
 // ## Tokens
 
 pub fn State.tokens_of(self, caller: SignedIn<Text>) -> List<(Text, Token)> {

@@ -21,6 +21,10 @@ pub fn Wedding.remove_party(edit self, id: Str) {
     fail Refusal.guest_has_rule
   }
 
+  if @guests.any((_, guest) => guest.party_id == id and guest.attendance is :attending) {
+    @check_meals_are_open()
+  }
+
   @guests.retain((_, guest) => guest.party_id != id)
   @parties.retain((other, _) => other != id)
 }
@@ -40,7 +44,8 @@ pub fn Wedding.rename_guest(edit self, id: Str, name: Name) {
 
 // A guest with a keep-apart rule can't be removed, or inviting them again would shed the rule.
 pub fn Wedding.remove_guest(edit self, id: Str) {
-  if not @guests.has(id) { fail Refusal.no_such_guest }
+  guest = @guests.get(id) else fail Refusal.no_such_guest
   if @keep_apart.any((_, pair) => pair.has(id)) { fail Refusal.guest_has_rule }
+  if guest.attendance is :attending { @check_meals_are_open() }
   @guests.retain((other, _) => other != id)
 }

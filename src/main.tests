@@ -389,3 +389,94 @@ test "when a move and a changed reply race for one table, only one gets it" {
     expect couple.get("/wedding").int_at("tables.0.guests.size") == 2
   })
 }
+
+// ## Closing meals
+
+test "a caterer sees nothing until meals are closed, and then only totals and allergies" {
+  with_server(() => {
+    kim = start_wedding("kim")
+    cook = signed_in("cook", issue(kim, "caterer"))
+    (beef, _) = (add_dish(kim, "Beef"), add_dish(kim, "Fish"))
+    smiths = invite(kim, "Smiths", ["Ann", "Bob", "Cy", "Di", "Ed"])
+    [ann, bob, cy, di, _] = smiths.guests else panic("five were invited")
+    answers = [
+      accepts(ann, beef, ["nuts", "egg"]),
+      accepts(bob, beef, ["kiwi"]),
+      accepts(cy),
+      accepts(di, beef, ["soy"]),
+    ]
+    expect smiths.reply(answers).status() == 204 and smiths.reply([declines(di)]).status() == 204
+    expect is_refused(kim.post("/meals/close", ""), 409, "dish_missing")
+    expect is_refused(cook.get("/order"), 403, "meals_open")
+
+    expect smiths.reply([accepts(cy, beef)]).status() == 204
+    expect kim.post("/meals/close", "").status() == 204
+    expect cook.get("/order").body
+      == `{"revision":1,"dishes":[`
+        + `{"dish":"Beef","total":3,"allergies":[["kiwi"],["nuts","egg"]]},`
+        + `{"dish":"Fish","total":0,"allergies":[]}]}`
+    expect cook.get("/wedding").status() == 403 and cook.get("/invitation").status() == 403
+    expect smiths.client.get("/order").status() == 403
+  })
+}
+
+test "an order changes only by reopening meals, and then has a new revision" {
+  with_server(() => {
+    kim = start_wedding("kim")
+    cook = signed_in("cook", issue(kim, "caterer"))
+    (beef, smiths) = (add_dish(kim, "Beef"), invite(kim, "Smiths", ["Ann", "Bob"]))
+    (ann, bob) = (smiths.guests[0], smiths.guests[1])
+    expect smiths.reply([accepts(ann, beef)]).status() == 204
+    expect kim.post("/meals/close", "").status() == 204
+    order = cook.get("/order").body
+
+    for refused in [
+      smiths.reply([accepts(bob, beef)]),
+      kim.post("/parties/{smiths.id}/reply", reply_body([declines(ann)])),
+      kim.post("/dishes", named("Fish")),
+      kim.patch("/dishes/{beef}", named("Lamb")),
+      kim.delete("/dishes/{beef}"),
+      kim.delete("/guests/{ann}"),
+      kim.delete("/parties/{smiths.id}"),
+    ] {
+      expect is_refused(refused, 409, "meals_closed")
+    }
+
+    for allowed in [
+      seat(kim, ann, add_table(kim, 8)),
+      kim.patch("/guests/{ann}", named("Annie")),
+      kim.delete("/guests/{bob}"),
+      kim.post("/meals/close", ""),
+    ] {
+      expect allowed.status() == 204
+    }
+
+    expect cook.get("/order").body == order
+    expect kim.post("/meals/reopen", "").status() == 204
+    expect cook.get("/order").status() == 403
+    expect smiths.reply([accepts(ann, allergies: ["nuts"])]).status() == 204
+    expect kim.post("/meals/close", "").status() == 204
+    expect cook.get("/order").body
+      == `{"revision":2,"dishes":[{"dish":"Beef","total":1,"allergies":[["nuts"]]}]}`
+  })
+}
+
+test "a reply that races the closing is either in the order or refused" {
+  with_server(() => {
+    kim = start_wedding("kim")
+    beef = add_dish(kim, "Beef")
+    parties = List.filled_by(3, i => invite(kim, "party{i}", ["Guest"]))
+    (replies, closing) = simulate(
+      only: [],
+      () => tasks.all(
+        () => tasks.map_index(3, i => parties[i].reply([accepts(parties[i].guests[0], beef)])),
+        () => kim.post("/meals/close", ""),
+      ),
+    )
+
+    expect closing.status() == 204
+    expect replies.all(reply => reply.status() == 204 or is_refused(reply, 409, "meals_closed"))
+    expect kim.get("/order").int_at("dishes.0.total")
+      == replies.count(reply => reply.status() == 204)
+  })
+}

@@ -16,6 +16,9 @@ pub table Refusal | status: u16 | message: Literal {
   kept_apart      | 409         | "Two guests who must be kept apart would share a table."
   rule_exists     | 409         | "Those two are already kept apart."
   guest_has_rule  | 409         | "Remove the guest's keep-apart rules first."
+  dish_missing    | 409         | "A guest who's coming hasn't chosen a dish."
+  meals_closed    | 409         | "Meals are closed. Only the couple can reopen them."
+  meals_open      | 403         | "There's no order until the couple closes meals."
   ask_the_couple  | 409         | "The seating has changed since you declined. Please ask the couple."
   over_quota      | 409         | "The wedding has as many of those as it may."
 }

@@ -48,6 +48,7 @@ pub fn Wedding.reply(edit self, party_id: Str, answers: Map<Text, Answer>) {
   }
 
   if not @parties.has(party_id) { fail Refusal.no_such_party }
+  @check_meals_are_open()
   for id, answer in answers {
     if @guests.get(id)?.party_id != party_id { fail Refusal.not_in_party }
     if answer.dish_id is some(dish_id) and not @dishes.has(dish_id) { fail Refusal.not_on_menu }
@@ -61,12 +62,15 @@ pub fn Wedding.reply(edit self, party_id: Str, answers: Map<Text, Answer>) {
 // Returns whether this is `was`, but for the attendance, dishes and allergies of one party.
 pub fn Wedding.differs_only_in_replies_of(self, party_id: Str, was: Wedding) -> Bool {
   // A new field won't compile until it's listed here.
-  Wedding { name, parties, guests, dishes, tables, keep_apart } = self
+  Wedding { name, parties, guests, dishes, tables, keep_apart, are_meals_closed, order_revision } =
+    self
   name == was.name
     and parties == was.parties
     and dishes == was.dishes
     and tables == was.tables
     and keep_apart == was.keep_apart
+    and are_meals_closed == was.are_meals_closed
+    and order_revision == was.order_revision
     and (every id, _ in guests { was.guests.has(id) })
     and (every id, before in was.guests {
       guests.get(id) is some(now)
@@ -82,6 +86,7 @@ fn Guest.is_same_place(self, other: Guest) -> Bool {
 pub data Invitation {
   wedding_name: Name,
   party_name: Name,
+  are_meals_closed: Bool,
   dishes: Map<Text, Name>,
   guests: Map<Text, Guest>,
 }
@@ -95,6 +100,7 @@ pub fn Wedding.invitation(self, party_id: Str) -> Invitation? {
   Invitation {
     wedding_name: @name,
     party_name: try @parties.get(party_id),
+    are_meals_closed: @are_meals_closed,
     dishes: @dishes,
     guests: @guests.filter((_, guest) => guest.party_id == party_id),
   }

@@ -1,6 +1,6 @@
 // One wedding's plan, and the rules that it always follows. The parts have every way to change it.
 // They know nothing of HTTP or of the store, and an edit that's refused changes nothing.
-part guest_list, menu, replies, seating, keep_apart
+part guest_list, menu, replies, seating, keep_apart, order
 
 import json { Json }
 import unicode
@@ -49,6 +49,8 @@ pub type Wedding {
   pub readonly dishes: Map<Text, Name> = Map(),
   pub readonly tables: Map<Text, Table> = Map(),
   pub readonly keep_apart: Map<Text, Pair> = Map(),
+  pub readonly are_meals_closed: Bool = false,
+  pub readonly order_revision: Int = 0,  // how many times meals have been closed
 }
   claim every _, guest in @guests { @parties.has(guest.party_id) }
   // Only a guest who's coming has a dish, and it's on the menu.
@@ -73,6 +75,31 @@ pub type Wedding {
   claim every method except [remove_rule] {
     every id, pair in old @keep_apart { @keep_apart.get(id) == pair }
   }
+  // Once meals are closed, everyone who's coming has a dish.
+  claim if @are_meals_closed {
+    every _, guest in @guests {
+      guest.attendance is not :attending or guest.dish_id is not none
+    }
+  }
+  // While they stay closed, nothing that's in the order changes.
+  claim every method {
+    if old @are_meals_closed and @are_meals_closed {
+      @order_revision == old @order_revision
+        and identical(@dishes, old @dishes)
+        and has_plates_of(@guests, old @guests)
+        and has_plates_of(old @guests, @guests)
+    }
+  }
+
+// Says that each of `others` who has a dish is among `guests`, with the same dish and allergies.
+spec fn has_plates_of(guests: Map<Text, Guest>, others: Map<Text, Guest>) -> Bool {
+  every id, other in others {
+    other.dish_id is none
+      or (guests.get(id) is some(guest)
+        and guest.dish_id == other.dish_id
+        and guest.allergies == other.allergies)
+  }
+}
 
 pub Wedding is store.Row
 

@@ -1,12 +1,18 @@
-// The routes for the menu.
+// The routes for the menu, and for the order that comes of it.
+import json { Json }
 import server/http { Request, Response, SignedIn }
 import server/verbs { Verbs }
+import ../state { database }
+import ../wedding { Allergies }
 import ./plan { Named }
 
 pub fn add_routes(edit router: http.Router<Text>) {
   router.write("POST /dishes", add_dish)
   router.write("PATCH /dishes/:id", rename_dish)
   router.write("DELETE /dishes/:id", remove_dish)
+  router.write("POST /meals/close", close)
+  router.write("POST /meals/reopen", reopen)
+  router.read("GET /order", show_order)
 }
 
 fn add_dish(caller: SignedIn<Text>, request: Request, new: Named) -> Response {
@@ -19,4 +25,27 @@ fn rename_dish(caller: SignedIn<Text>, request: Request, id: Str, new: Named) ->
 
 fn remove_dish(caller: SignedIn<Text>, request: Request, id: Str) -> Response {
   plan.change(caller, request, wedding => wedding.remove_dish(id))
+}
+
+fn close(caller: SignedIn<Text>, request: Request) -> Response {
+  plan.change(caller, request, wedding => wedding.close_meals())
+}
+
+fn reopen(caller: SignedIn<Text>, request: Request) -> Response {
+  plan.change(caller, request, wedding => wedding.reopen_meals())
+}
+
+data LineView is Json { dish: Text, total: Int, allergies: List<Allergies> }
+data OrderView is Json { revision: Int, dishes: List<LineView> }
+
+fn show_order(caller: SignedIn<Text>, request: Request) -> OrderView {
+  order = database.read(request, state => state.order(caller))
+  OrderView {
+    revision: order.revision,
+    dishes: order.lines.map((_, line) => LineView {
+      dish: line.dish,
+      total: line.total,
+      allergies: line.allergies,
+    }),
+  }
 }

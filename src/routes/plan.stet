@@ -55,6 +55,7 @@ pub data RuleView is Json { id: Text, first: Text, second: Text }
 
 pub data PlanView is Json {
   name: Text,
+  meals_closed: Bool,
   menu: List<DishView>,
   parties: List<PartyView>,
   tables: List<TableView>,
@@ -92,6 +93,7 @@ pub fn view(wedding: Wedding) -> PlanView {
 
   PlanView {
     name: wedding.name,
+    meals_closed: wedding.are_meals_closed,
     menu: menu_view(wedding.dishes),
     parties: parties.values(),
     tables: tables.values(),

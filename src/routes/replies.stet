@@ -20,6 +20,7 @@ MemberView is Json { writes_null = true }
 data InvitationView is Json {
   wedding: Text,
   party: Text,
+  meals_closed: Bool,
   menu: List<DishView>,
   guests: List<MemberView>,
 }
@@ -29,6 +30,7 @@ fn show(caller: SignedIn<Text>, request: Request) -> InvitationView {
   InvitationView {
     wedding: invitation.wedding_name,
     party: invitation.party_name,
+    meals_closed: invitation.are_meals_closed,
     menu: plan.menu_view(invitation.dishes),
     guests: invitation.guests.map((id, guest) => MemberView {
       id,

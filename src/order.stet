@@ -1,0 +1,99 @@
+// Closing meal selection, and the order that caterers then see.
+part of wedding
+
+// Closing again changes nothing.
+pub fn Wedding.close_meals(edit self) {
+  claim succeeds == every _, guest in @guests {
+    guest.attendance is not :attending or guest.dish_id is not none
+  }
+
+  claim if succeeds { @are_meals_closed }
+  claim if succeeds and not old @are_meals_closed { @order_revision > old @order_revision }
+
+  if @are_meals_closed { return }
+  if @guests.any((_, guest) => guest.attendance is :attending and guest.dish_id is none) {
+    fail Refusal.dish_missing
+  }
+
+  @order_revision += 1
+  @are_meals_closed = true
+}
+
+// This is the only way to change an order. Caterers see nothing until meals are closed again.
+pub fn Wedding.reopen_meals(edit self) { @are_meals_closed = false }
+
+fn Wedding.check_meals_are_open(self) {
+  if @are_meals_closed { fail Refusal.meals_closed }
+}
+
+// `allergies` has an entry for each plate that has any, since a cook needs to know which go
+// together.
+pub data OrderLine { dish: Name, total: Int, allergies: List<Allergies> }
+
+// All that a caterer may see. The lines are keyed by dish.
+pub data Order { revision: Int, lines: Map<Text, OrderLine> }
+
+pub fn Wedding.order(self) -> Order? {
+  claim (result is not none) == @are_meals_closed
+
+  // It holds nothing but dishes, their totals, and the allergies of those who chose them.
+  claim if result is some(order) {
+    every id, line in order.lines {
+      @dishes.get(id) == line.dish
+        and line.total == @guests.count((_, guest) => guest.dish_id == id)
+        and every listed in line.allergies {
+          any _, guest in @guests { guest.dish_id == id and guest.allergies == listed }
+        }
+    }
+  }
+
+  // Nobody who's coming goes without a meal, or has an allergy left off their dish.
+  claim if result is some(order) {
+    every _, guest in @guests {
+      if guest.attendance is :attending {
+        guest.dish_id is some(id)
+          and order.lines.get(id) is some(line)
+          and (guest.allergies.is_empty() or line.allergies.has(guest.allergies))
+      }
+    }
+  }
+
+  if not @are_meals_closed { return none }
+  var lines = Map<Text, OrderLine>()
+  for id, name in @dishes {
+    invariant every dish_id, line in lines { has_every_allergy(line, @guests, dish_id) }
+
+    lines[id] = order_line(@guests, id, name)
+  }
+
+  Order { revision: @order_revision, lines }
+}
+
+spec fn has_every_allergy(line: OrderLine, guests: Map<Text, Guest>, dish_id: Str) -> Bool {
+  every _, guest in guests {
+    guest.dish_id != dish_id or guest.allergies.is_empty() or line.allergies.has(guest.allergies)
+  }
+}
+
+fn order_line(guests: Map<Text, Guest>, dish_id: Str, dish: Name) -> OrderLine {
+  claim has_every_allergy(result, guests, dish_id)
+
+  // Two guests with the same allergies get a plate each.
+  claim result.allergies.size
+    == guests.count((_, guest) => guest.dish_id == dish_id and not guest.allergies.is_empty())
+
+  allergies = guests.filter_map((_, guest) => {
+    if guest.dish_id == dish_id and not guest.allergies.is_empty() {
+      some(copy guest.allergies)
+    } else {
+      none
+    }
+  })
+
+  // They're sorted so that their order doesn't follow the guest list's.
+  OrderLine {
+    dish,
+    total: guests.count((_, guest) => guest.dish_id == dish_id),
+    allergies: allergies.sorted(),
+  }
+}
