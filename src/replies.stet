@@ -33,6 +33,15 @@ fn with_answers(guests: Map<Text, Guest>, answers: Map<Text, Answer>) -> Map<Tex
   answered
 }
 
+fn Wedding.names_in(self, party_id: Str) -> Names {
+  var names = Names()
+  for _, guest in @guests {
+    if guest.party_id == party_id { names.add(guest.name) }
+  }
+
+  names
+}
+
 // Records the answers, which are keyed by guest. Members who aren't in it keep their last answer.
 pub fn Wedding.reply(edit self, party_id: Str, answers: Map<Text, Answer>) {
   // Each answer is for one of the party's own named places, and a reply makes no new place.
@@ -49,9 +58,13 @@ pub fn Wedding.reply(edit self, party_id: Str, answers: Map<Text, Answer>) {
 
   if not @parties.has(party_id) { fail Refusal.no_such_party }
   @check_meals_are_open()
+  names = @names_in(party_id)
   for id, answer in answers {
     if @guests.get(id)?.party_id != party_id { fail Refusal.not_in_party }
     if answer.dish_id is some(dish_id) and not @dishes.has(dish_id) { fail Refusal.not_on_menu }
+    if answer.allergies is some(listed) and listed.any(allergy => names.appear_in(allergy)) {
+      fail Refusal.name_in_allergy
+    }
   }
 
   proposed = with_answers(@guests, answers)

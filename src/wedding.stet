@@ -5,6 +5,7 @@ part guest_list, menu, replies, seating, keep_apart, order
 import json { Json }
 import unicode
 import server/store
+import ./names { Names }
 import ./refusal { Refusal }
 
 // Quotas, so that one couple can't fill the server.
