@@ -114,6 +114,7 @@ pub fn State.order(self, caller: SignedIn<Text>) -> Order {
       and token.holder is not :party(_)
       and @weddings.row(token.wedding_id) is some(own)
       and own.are_meals_closed
+      and identical(own.order(), some(result))
   }
 
   token = @tokens.get(caller.id) else fail revoked()

@@ -49,10 +49,34 @@ pub fn Wedding.remove_table(edit self, id: Str) {
 
 // ## Moves
 
+// Says that someone who must be kept from this guest sits at the table.
+spec fn has_rival_at(
+  guests: Map<Text, Guest>,
+  rules: Map<Text, Pair>,
+  id: Str,
+  table_id: Str,
+) -> Bool {
+  any _, pair in rules {
+    (pair.first == id and guests.get(pair.second)?.seat() == table_id)
+      or (pair.second == id and guests.get(pair.first)?.seat() == table_id)
+  }
+}
+
 // Gives the guest a table, or with none takes theirs away.
 pub fn Wedding.move_guest(edit self, id: Str, table_id: Text?) {
   claim if succeeds { @guests.get(id) is some(guest) and guest.seat() == table_id }
   claim every other, was in old @guests { other == id or @guests.get(other) == was }
+
+  // A move is refused only for good reason.
+  claim if table_id is some(wanted)
+      and @tables.get(wanted) is some(table)
+      and (old @guests).get(id) is some(was) {
+    if was.attendance is not :declined
+        and head_count(old @guests, wanted) < table.seats
+        and not has_rival_at(old @guests, @keep_apart, id, wanted) {
+      succeeds
+    }
+  }
 
   guest = @guests.get(id) else fail Refusal.no_such_guest
   if table_id is some(wanted) {
@@ -74,6 +98,16 @@ pub fn Wedding.swap_guests(edit self, first_id: Str, second_id: Str) {
   }
 
   claim every id, was in old @guests { id == first_id or id == second_id or @guests.get(id) == was }
+
+  // A swap is refused only for good reason, which a full table isn't.
+  claim if (old @guests).get(first_id)?.seat() is some(first_table)
+      and (old @guests).get(second_id)?.seat() is some(second_table) {
+    if first_id != second_id
+        and not has_rival_at(old @guests, @keep_apart, first_id, second_table)
+        and not has_rival_at(old @guests, @keep_apart, second_id, first_table) {
+      succeeds
+    }
+  }
 
   first = @guests.get(first_id) else fail Refusal.no_such_guest
   second = @guests.get(second_id) else fail Refusal.no_such_guest

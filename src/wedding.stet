@@ -65,7 +65,8 @@ pub type Wedding {
   claim every id, table in @tables { head_count(@guests, id) <= table.seats }
   // Both guests of a rule are on the list, and they share a table only if one has declined.
   claim every _, pair in @keep_apart {
-    @guests.get(pair.first) is some(first)
+    pair.first != pair.second
+      and @guests.get(pair.first) is some(first)
       and @guests.get(pair.second) is some(second)
       and (first.table_id is none
         or first.table_id != second.table_id
