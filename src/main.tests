@@ -1,6 +1,9 @@
 // These tests run the real server on a simulated network, disk and clock.
 import json
 import tasks
+import server/access_test { Customer }
+import server/request_search
+import server/two_worlds
 import server/scenarios {
   Reply, TestClient, anonymous, as_user, count_writes_containing, power_loss, start, stored_rows,
   wait,
@@ -111,6 +114,10 @@ fn invite(couple: TestClient, name: Str, guests: List<Text>) -> Party {
   }
 }
 
+fn party_token(party_id: Str, label: Str) -> Text {
+  json.object().put("role", "party").put("party", party_id).put("label", label).finish()
+}
+
 test "a couple keeps a guest list" {
   with_server(() => {
     kim = start_wedding("kim")
@@ -135,8 +142,7 @@ test "a party can't add itself a place, and loses its tokens when it's removed" 
   with_server(() => {
     kim = start_wedding("kim")
     (smiths, joneses) = (invite(kim, "Smiths", ["Ann"]), invite(kim, "Joneses", ["Di"]))
-    for_smiths =
-      json.object().put("role", "party").put("party", smiths.id).put("label", "Ann").finish()
+    for_smiths = party_token(smiths.id, "Ann")
     ann = signed_in("ann", kim.post("/tokens", for_smiths))
     expect is_refused(ann.post("/parties/{smiths.id}/guests", named("Bob")), 403, "wrong_role")
     expect issue(kim, "party").status() == 400
@@ -492,5 +498,83 @@ test "a reply that races the closing is either in the order or refused" {
     expect replies.all(reply => reply.status() == 204 or is_refused(reply, 409, "meals_closed"))
     expect kim.get("/order").int_at("dishes.0.total")
       == replies.count(reply => reply.status() == 204)
+  })
+}
+
+// ## Every route, and every failure
+
+// Makes one wedding, and passes through the states that random requests would seldom reach.
+fn set_up_customer(name: Str) -> Customer {
+  couple = start_wedding(name)
+  caterer = signed_in("{name}-cook", issue(couple, "caterer"))
+  (dish, _) = (add_dish(couple, "{name} pie"), add_dish(couple, "{name} soup"))
+  party = invite(couple, "{name}-family", ["{name} senior", "{name} junior", "{name} cousin"])
+  [senior, junior, cousin] = party.guests else panic("three were invited")
+  (first, second) = (add_table(couple, 2), add_table(couple, 1))
+  spares = [issue(couple, "couple"), couple.post("/tokens", party_token(party.id, "{name} junior"))]
+  for reply in [
+    couple.patch("/guests/{cousin}", named("{name} niece")),
+    seat(couple, senior, first),
+    seat(couple, junior, second),
+    couple.post("/keep-apart", pair(senior, junior)),
+    couple.post("/swaps", pair(senior, junior)),
+    party.reply([accepts(senior, dish, ["{name}berries"]), declines(cousin)]),
+    couple.post("/parties/{party.id}/reply", reply_body([accepts(junior, dish)])),
+    couple.post("/meals/close", ""),
+    caterer.get("/order"),
+    couple.post("/meals/reopen", ""),
+  ] {
+    expect reply.status() < 300
+  }
+
+  Customer {
+    people: [couple, party.client, caterer],
+    refused: [
+      (party.client, "/* except /invitation/* /weddings /healthz"),
+      (caterer, "/* except /order /weddings /healthz"),
+    ],
+    leavers: spares.map(
+      spare => (
+        signed_in(spare.text_at("label"), spare),
+        couple.new_request("DELETE", "/tokens/{spare.text_at("id")}", ""),
+      )
+    ),
+  }
+}
+
+test "each route keeps weddings and roles apart" {
+  set_time_limit(5m)
+  access_test.run(with_server, set_up_customer)
+}
+
+test "no sequence of requests breaks a rule or gets a 500" (seed: request_search.Seed) {
+  request_search.run(with_server, seed, set_up_customer)
+}
+
+test "neither a caterer nor another party can tell that a party has replied" {
+  two_worlds.run(with_server, worlds => {
+    Feud { couple, smiths, joneses, ann, .. } = set_up_feud()
+    (cook, beef) = (signed_in("cook", issue(couple, "caterer")), add_dish(couple, "Beef"))
+    _ = worlds.secretly(
+      owner: smiths.client,
+      outsiders: [cook, joneses.client, anonymous()],
+      () => smiths.reply([accepts(ann, beef, ["nuts"])]),
+    )
+  })
+}
+
+test "whatever fails, a swap that's retried happens once, and whole" {
+  with_server(() => {
+    Feud { couple, ann, di, .. } = set_up_feud()
+    keyed = couple.with_header("idempotency-key", "swap")
+    first_try = simulate(() => keyed.post("/swaps", pair(ann, di)))
+    if first_try.end is :status(204) {
+      expect couple.get("/wedding").text_at("tables.1.guests.0") == ann
+    }
+
+    expect keyed.post("/swaps", pair(ann, di)).status() == 204
+    plan = couple.get("/wedding")
+    expect plan.json_at("tables.1.guests") == json.encode([ann])
+      and plan.text_at("tables.0.guests.1") == di
   })
 }

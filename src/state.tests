@@ -1,0 +1,61 @@
+// These tests break each rule in `State.rules` on purpose. The routes never do, so nothing else
+// would notice if a rule were weakened.
+
+// Two weddings, "kim" and "max", each with the parties "smiths" (Ann) and "joneses" (Di). Each
+// token is named for its wedding and its holder.
+fn two_weddings() -> State {
+  var state = State {}
+  for id in ["kim", "max"] {
+    var wedding = Wedding(id)
+    for (party, guest) in [("smiths", "ann"), ("joneses", "di")] {
+      wedding.add_party(party, party)
+      wedding.add_guest(guest, party, guest)
+    }
+
+    state.weddings.insert(id, wedding)
+    add_token(edit state, "{id} couple", id, :couple)
+    add_token(edit state, "{id} smiths", id, :party("smiths"))
+    add_token(edit state, "{id} caterer", id, :caterer)
+  }
+
+  state
+}
+
+fn add_token(edit state: State, id: Str, wedding_id: Str, holder: Holder) {
+  state.tokens.insert(id, Token { wedding_id, holder, label: id, hash: id })
+}
+
+// Returns the callers whom the rules let make this edit. Nobody is signed in as "".
+fn allowed(make_edit: fn(edit State) fails error.Error) -> List<Text> {
+  before = two_weddings()
+  var after = copy before
+  make_edit(edit after)
+  (before.tokens.all().keys() + [""]).filter(caller_id => {
+    var tx = saved_state.fake_tx(caller_id, Moment.epoch())
+    saved_state.run_rules(before, after, edit tx)
+    tx.broken_rule is none
+  })
+}
+
+fn allowed_in_plan(make_edit: fn(edit Wedding) fails Refusal) -> List<Text> {
+  allowed(state => state.change_wedding("kim", make_edit))
+}
+
+fn accepting(guest_id: Str) -> Map<Text, Answer> {
+  Map.of_pairs([(copy guest_id, Answer { is_attending: true })])
+}
+
+test "only the couple changes their plan, but for a party's own replies" {
+  expect allowed_in_plan(wedding => wedding.reply("smiths", accepting("ann")))
+    == ["kim couple", "kim smiths"]
+  expect allowed_in_plan(wedding => wedding.reply("joneses", accepting("di"))) == ["kim couple"]
+  expect allowed_in_plan(wedding => wedding.add_guest("bob", "smiths", "Bob")) == ["kim couple"]
+  expect allowed_in_plan(wedding => wedding.rename_guest("ann", "Bob")) == ["kim couple"]
+  expect allowed_in_plan(wedding => wedding.close_meals()) == ["kim couple"]
+  expect allowed(state => state.weddings.remove("kim")) == ["kim couple"]
+}
+
+test "only the couple issues or revokes a token" {
+  expect allowed(state => add_token(edit state, "new", "kim", :couple)) == ["kim couple"]
+  expect allowed(state => state.tokens.remove("kim caterer")) == ["kim couple"]
+}
