@@ -1,0 +1,97 @@
+#!/usr/bin/env python3
+"""Plans a large wedding on the built server, kills it, and checks that the plan is still there.
+
+It has the most guests and dishes, with the longest names and allergies. Each table, seat and rule
+takes a request of its own, so it has few of those unless it's run with --full, as slow/ does.
+"""
+import http.client, json, os, subprocess, sys, time
+
+FULL = "--full" in sys.argv
+GUESTS, DISHES = 2000, 100
+PARTIES, TABLES, SEATED, RULES = (2000, 500, 2000, 5000) if FULL else (2, 10, 40, 20)
+slowest = {}
+
+
+def start():
+    global connection
+    began = time.monotonic()
+    server = subprocess.Popen([os.environ["PROGRAM"]], stdout=subprocess.PIPE, stderr=open("log", "a"))
+    assert server.stdout.readline(), "the server didn't start"
+    slowest["startup"] = time.monotonic() - began
+    connection = http.client.HTTPConnection("127.0.0.1", int(os.environ["PORT"]), timeout=60)
+    return server
+
+
+def call(token, method, path, body=None, refusal=None):
+    headers = {"content-type": "application/json"}
+    if token:
+        headers["authorization"] = f"Bearer {token}"
+    began = time.monotonic()
+    connection.request(method, path, None if body is None else json.dumps(body), headers)
+    response = connection.getresponse()
+    text = response.read()
+    route = method + " " + "/".join(":id" if len(part) > 20 else part for part in path.split("/"))
+    slowest[route] = max(slowest.get(route, 0), time.monotonic() - began)
+    reply = json.loads(text) if text else None
+    if refusal:
+        assert response.status >= 400 and reply["error"] == refusal, (route, response.status, reply)
+    else:
+        assert response.status < 300, (route, response.status, reply)
+    return reply
+
+
+def longest(word, size=200):
+    return word.ljust(size, "x")
+
+
+server = start()
+try:
+    couple = call(None, "POST", "/weddings", {"name": longest("Wedding")})["token"]
+    cook = call(couple, "POST", "/tokens", {"role": "caterer", "label": "Cook"})["token"]
+    dishes = [call(couple, "POST", "/dishes", {"name": longest(f"Dish{n}")})["id"] for n in range(DISHES)]
+    call(couple, "POST", "/dishes", {"name": "One more"}, refusal="over_quota")
+    table = {"name": longest("Table"), "seats": SEATED // TABLES}
+    tables = [call(couple, "POST", "/tables", table)["id"] for _ in range(TABLES)]
+    party = {"name": longest("Party"), "guests": [longest("Guest")] * (GUESTS // PARTIES)}
+    parties = [call(couple, "POST", "/parties", party) for _ in range(PARTIES)]
+    guests = [guest["id"] for party in parties for guest in party["guests"]]
+
+    for n in range(SEATED):
+        call(couple, "PUT", f"/guests/{guests[n]}/seat", {"table": tables[n % TABLES]})
+    for n in range(RULES):
+        pair = {"first": guests[n % GUESTS], "second": guests[(n + 1 + n // GUESTS) % GUESTS]}
+        call(couple, "POST", "/keep-apart", pair)
+
+    allergies = [longest(f"allergy {n} ", 100) for n in range(20)]
+    answers = {
+        guest: {"id": guest, "attending": True, "dish": dishes[n % DISHES], "allergies": allergies}
+        for n, guest in enumerate(guests)
+    }
+    for party in parties:
+        for at in range(0, len(party["guests"]), 100):  # A body may take 256 KiB.
+            some = [answers[guest["id"]] for guest in party["guests"][at : at + 100]]
+            call(party["token"], "POST", "/invitation/reply", {"guests": some})
+
+    call(couple, "POST", "/swaps", {"first": guests[0], "second": guests[TABLES]})
+    call(couple, "POST", "/meals/close")
+    plan = call(couple, "GET", "/wedding")
+
+    server.kill()
+    server.wait()
+    server = start()
+    assert call(couple, "GET", "/wedding") == plan
+    assert len(call(parties[0]["token"], "GET", "/invitation")["guests"]) == GUESTS // PARTIES
+    assert len(call(couple, "GET", "/tokens")["tokens"]) == PARTIES + 2
+    for line in call(cook, "GET", "/order")["dishes"]:
+        assert line["total"] == GUESTS // DISHES and line["allergies"] == [allergies] * line["total"]
+    call(couple, "PUT", f"/guests/{guests[0]}/seat", {"table": tables[1]}, refusal="kept_apart")
+    call(couple, "DELETE", f"/parties/{parties[0]['id']}", refusal="guest_has_rule")
+    call(couple, "DELETE", f"/tables/{tables[0]}")
+    call(couple, "DELETE", "/wedding")
+
+    server.terminate()
+    assert server.wait(20) == 0, "the server didn't stop cleanly"
+finally:
+    server.kill()
+    for route, seconds in slowest.items():
+        print(f"{seconds * 1000:7.0f} ms  {route}")
