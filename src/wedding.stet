@@ -62,7 +62,11 @@ pub type Wedding {
     if guest.table_id is some(id) { @tables.has(id) }
   }
   // No table has more guests than seats.
-  claim every id, table in @tables { head_count(@guests, id) <= table.seats }
+  // allow(slow-guard): the quotas keep both maps small, and only the store reads a Wedding.
+  claim every id, table in @tables {
+    @guests.count((_, guest) => guest.table_id == id and guest.attendance is not :declined)
+      <= table.seats
+  }
   // Both guests of a rule are on the list, and they share a table only if one has declined.
   claim every _, pair in @keep_apart {
     pair.first != pair.second
