@@ -20,3 +20,29 @@
 6. The order has a meal for everyone who's coming, with every allergy, and doesn't change while
    meals are closed.
 7. Only the couple sees or changes their plan. A party sees just its own invitation.
+
+## Other rules
+- A guest who hasn't replied yet can be seated and takes up a seat, but isn't in the order.
+- A guest who has declined can't be moved to a table or swapped. They lose their dish, and keep
+  their allergies.
+- A reply is accepted or refused whole. Members, dishes and allergies that it leaves out stay as
+  they were, and `"allergies": []` clears them. It may accept before a dish is chosen.
+- Meals can't be closed while someone who's coming has no dish. For a guest who won't eat, put
+  "No meal" on the menu.
+- While meals are closed, all replies and menu edits are refused, and so is removing a guest who's
+  coming. Seating, rules, names and invitations can still change.
+- For a late change, the couple reopens meals, which hides the order, and closes them again, which
+  raises its `revision`. Caterers aren't notified.
+- A guest with a keep-apart rule, or their party, can't be removed until the rule is. A pair has at
+  most one rule.
+- A dish can't be removed while someone has chosen it. Renaming it keeps their choice.
+- Removing a table leaves its guests without one. A table can't shrink below those who sit there.
+- A swap with a guest who has no table gives them the other's seat.
+- A party is invited with at least one place, and removing it revokes its tokens. Names needn't be
+  unique.
+- Tokens don't expire, and a token can't revoke itself. A couple who lose all of theirs can't get
+  back in.
+- Repeating an `Idempotency-Key` on a request that issued a token gets 409, and not the token again.
+- A wedding has at most 2,000 guests, 2,000 parties, 100 dishes, 500 tables, 5,000 rules and 5,000
+  tokens. A name takes up to 200 bytes, a guest has up to 20 allergies of 100 bytes, and a request's
+  body takes up to 256 KiB.
