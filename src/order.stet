@@ -20,7 +20,11 @@ pub fn Wedding.close_meals(edit self) {
 }
 
 // This is the only way to change an order. Caterers see nothing until meals are closed again.
-pub fn Wedding.reopen_meals(edit self) { @are_meals_closed = false }
+pub fn Wedding.reopen_meals(edit self) {
+  claim identical(self, Wedding { ..old self, are_meals_closed: false })
+
+  @are_meals_closed = false
+}
 
 fn Wedding.check_meals_are_open(self) {
   if @are_meals_closed { fail Refusal.meals_closed }

@@ -87,9 +87,14 @@ pub type Wedding {
       guest.attendance is not :attending or guest.dish_id is not none
     }
   }
-  // While they stay closed, nothing that's in the order changes.
+  // Only closing closes meals or raises the revision, and only reopening opens them.
+  claim every method except [close_meals] {
+    @order_revision == old @order_revision and (old @are_meals_closed or not @are_meals_closed)
+  }
+  claim every method except [reopen_meals] { @are_meals_closed or not old @are_meals_closed }
+  // An edit that finds them closed changes nothing that's in the order.
   claim every method {
-    if old @are_meals_closed and @are_meals_closed {
+    if old @are_meals_closed {
       @order_revision == old @order_revision
         and identical(@dishes, old @dishes)
         and has_plates_of(@guests, old @guests)
@@ -109,6 +114,10 @@ spec fn has_plates_of(guests: Map<Text, Guest>, others: Map<Text, Guest>) -> Boo
 
 pub Wedding is store.Row
 
-pub fn Wedding.new(take name: Name) -> Wedding { Wedding { name } }
+pub fn Wedding.new(take name: Name) -> Wedding {
+  claim not result.are_meals_closed
+
+  Wedding { name }
+}
 
 pub fn Wedding.rename(edit self, take name: Name) { @name = name }
