@@ -39,6 +39,13 @@ pub fn Wedding.change_table(edit self, id: Str, name: Name?, seats: Seats?) {
 
 // Its guests are left without a table.
 pub fn Wedding.remove_table(edit self, id: Str) {
+  claim if succeeds {
+    not @tables.has(id) and every guest_id, was in old @guests {
+      @guests.get(guest_id) is some(now)
+        and now.table_id == if was.table_id == id { none } else { was.table_id }
+    }
+  }
+
   if not @tables.has(id) { fail Refusal.no_such_table }
   for _, edit guest in @guests {
     if guest.table_id == id { guest.table_id = none }

@@ -101,6 +101,39 @@ pub type Wedding {
         and has_plates_of(old @guests, @guests)
     }
   }
+  // An edit that's refused changes nothing.
+  claim every method {
+    if fails { identical(self, old self) }
+  }
+  // No other edit makes a place, takes one away or gives it to another party. Each exception, here
+  // and below, has claims of its own that say just whom it touches.
+  claim every method except [add_guest] {
+    every id, guest in @guests { (old @guests).get(id)?.party_id == guest.party_id }
+  }
+  claim every method except [remove_guest, remove_party] {
+    every id, _ in old @guests { @guests.has(id) }
+  }
+  // Only a reply changes whether a guest is coming, their dish or their allergies.
+  claim every method except [reply] {
+    every id, was in old @guests {
+      if @guests.get(id) is some(now) {
+        now.attendance == was.attendance
+          and now.dish_id == was.dish_id
+          and now.allergies == was.allergies
+      }
+    }
+  }
+  // No other edit changes a guest's table, or their name.
+  claim every method except [move_guest, swap_guests, remove_table] {
+    every id, was in old @guests {
+      if @guests.get(id) is some(now) { now.table_id == was.table_id }
+    }
+  }
+  claim every method except [rename_guest] {
+    every id, was in old @guests {
+      if @guests.get(id) is some(now) { now.name == was.name }
+    }
+  }
 
 // Says that each of `others` who has a dish is among `guests`, with the same dish and allergies.
 spec fn has_plates_of(guests: Map<Text, Guest>, others: Map<Text, Guest>) -> Bool {
