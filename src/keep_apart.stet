@@ -15,6 +15,17 @@ pub fn Wedding.add_rule(edit self, id: Str, pair: Pair) {
   // Nobody is moved to make way for a rule, so one that the seating breaks has to be refused.
   claim identical(@guests, old @guests)
 
+  // A rule is refused only for good reason.
+  claim if @guests.get(pair.first) is some(first) and @guests.get(pair.second) is some(second) {
+    succeeds
+      == (pair.first != pair.second
+        and (first.seat() is none or first.seat() != second.seat())
+        and (old @keep_apart).size < max_rules
+        and (every _, other in old @keep_apart {
+          other != pair and other != Pair { first: pair.second, second: pair.first }
+        }))
+  }
+
   if not @guests.has(pair.first) or not @guests.has(pair.second) { fail Refusal.no_such_guest }
   if pair.first == pair.second { fail Refusal.same_guest }
   if @keep_apart.any((_, other) => other.has(pair.first) and other.has(pair.second)) {
@@ -27,6 +38,8 @@ pub fn Wedding.add_rule(edit self, id: Str, pair: Pair) {
 }
 
 pub fn Wedding.remove_rule(edit self, id: Str) {
+  claim succeeds == (old @keep_apart).has(id)
+  claim not @keep_apart.has(id)
   claim every other, pair in old @keep_apart { other == id or @keep_apart.get(other) == pair }
 
   if not @keep_apart.has(id) { fail Refusal.no_such_rule }

@@ -25,6 +25,11 @@ fn with_answers(guests: Map<Text, Guest>, answers: Map<Text, Answer>) -> Map<Tex
       and now == if answers.get(id) is some(answer) { was.after(answer) } else { was }
   }
 
+  claim every table_id: Text {
+    head_count(result, table_id)
+      == guests.count((id, guest) => seat_after(guest, answers.get(id)) == table_id)
+  }
+
   var answered = copy guests
   for id, edit guest in answered {
     if answers.get(id) is some(answer) { guest = guest.after(answer) }
@@ -42,6 +47,72 @@ fn Wedding.names_in(self, party_id: Str) -> Names {
   names
 }
 
+// Says that nothing is wrong with a reply, unless it's where its guests would sit.
+spec fn is_valid_reply(wedding: Wedding, party_id: Str, answers: Map<Text, Answer>) -> Bool {
+  wedding.parties.has(party_id) and not wedding.are_meals_closed and every id, answer in answers {
+    wedding.guests.get(id)?.party_id == party_id
+      and (if answer.dish_id is some(dish_id) { wedding.dishes.has(dish_id) })
+      and (if answer.allergies is some(listed) {
+        every allergy in listed { not wedding.names_in(party_id).appear_in(allergy) }
+      })
+  }
+}
+
+// The table where the guest would sit, given their part of a reply.
+spec fn seat_after(guest: Guest, answer: Answer?) -> Text? {
+  is_seated = if answer is some(said) {
+    said.is_attending
+  } else {
+    guest.attendance is not :declined
+  }
+
+  if is_seated { guest.table_id } else { none }
+}
+
+// Says that a reply would overfill no table, and seat no pair together.
+spec fn fits_the_seating(wedding: Wedding, answers: Map<Text, Answer>) -> Bool {
+  (every table_id, table in wedding.tables {
+    wedding.guests.count((id, guest) => seat_after(guest, answers.get(id)) == table_id)
+      <= table.seats
+  })
+    and (every _, pair in wedding.keep_apart {
+      if wedding.guests.get(pair.first) is some(first)
+          and wedding.guests.get(pair.second) is some(second)
+          and seat_after(first, answers.get(pair.first)) is some(table_id) {
+        seat_after(second, answers.get(pair.second)) != table_id
+      }
+    })
+}
+
+// Says that a guest who gave up a seat by declining now accepts after all.
+spec fn takes_back_a_seat(wedding: Wedding, answers: Map<Text, Answer>) -> Bool {
+  any id, answer in answers {
+    answer.is_attending
+      and wedding.guests.get(id) is some(guest)
+      and guest.attendance is :declined
+      and guest.table_id is not none
+  }
+}
+
+proof fn only_a_return_needs_a_seat(wedding: Wedding, answers: Map<Text, Answer>) {
+  claim takes_back_a_seat(wedding, answers) or fits_the_seating(wedding, answers)
+
+  if not takes_back_a_seat(wedding, answers) {
+    prove every id, guest in wedding.guests {
+      if seat_after(guest, answers.get(id)) is some(table_id) {
+        guest.table_id == table_id and guest.attendance is not :declined
+      }
+    }
+
+    prove every table_id, _ in wedding.tables {
+      wedding.guests.count((id, guest) => seat_after(guest, answers.get(id)) == table_id)
+        <= wedding.guests.count(
+          (_, guest) => guest.table_id == table_id and guest.attendance is not :declined
+        )
+    }
+  }
+}
+
 // Records the answers, which are keyed by guest. Members who aren't in it keep their last answer.
 pub fn Wedding.reply(edit self, party_id: Str, answers: Map<Text, Answer>) {
   // Each answer is for one of the party's own named places, and a reply makes no new place.
@@ -56,6 +127,14 @@ pub fn Wedding.reply(edit self, party_id: Str, answers: Map<Text, Answer>) {
     }
   }
 
+  // A reply is refused only for good reason. The seating never stands in the way of a first reply,
+  // a decline, a new dish or a new allergy.
+  claim succeeds
+    == (is_valid_reply(old self, party_id, answers) and fits_the_seating(old self, answers))
+  claim if not takes_back_a_seat(old self, answers) {
+    succeeds == is_valid_reply(old self, party_id, answers)
+  }
+
   if not @parties.has(party_id) { fail Refusal.no_such_party }
   @check_meals_are_open()
   names = @names_in(party_id)
@@ -67,6 +146,7 @@ pub fn Wedding.reply(edit self, party_id: Str, answers: Map<Text, Answer>) {
     }
   }
 
+  proof only_a_return_needs_a_seat(self, answers)
   proposed = with_answers(@guests, answers)
   @check_seating(proposed)
   @guests = proposed

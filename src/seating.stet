@@ -124,6 +124,10 @@ pub fn Wedding.swap_guests(edit self, first_id: Str, second_id: Str) {
   var proposed = copy @guests
   proposed[first_id] = Guest { ..first, table_id: second.table_id }
   proposed[second_id] = Guest { ..second, table_id: first.table_id }
+  prove every table_id: Text {
+    head_count(proposed, table_id) == head_count(@guests, table_id)
+  }
+
   @check_seating(proposed)
   @guests = proposed
 }
