@@ -1,44 +1,91 @@
 // Compares a Wedding with a plain model, in a world so small that random edits often collide.
-// Guests 0 and 1 are one party, and 2 and 3 another. There are two dishes, and two tables for two.
+// Guests 0 and 1 are one party, and 2 and 3 another. There are two dishes, and two tables that
+// start with two seats. Any of them can be removed, and added again.
 
 type GuestNumber = Int where 0 <= it <= 3
 type ZeroOrOne = Int where 0 <= it <= 1
+type FewSeats = Int where 1 <= it <= 3
 
-data Said { guest: GuestNumber, is_coming: Bool, dish: ZeroOrOne?, has_allergy: Bool? }
+type Avoids = nothing | nuts | egg_and_soy
+
+fn Avoids.allergies(self) -> Allergies {
+  match self {
+    :nothing => []
+    :nuts => ["nuts"]
+    :egg_and_soy => ["egg", "soy"]
+  }
+}
+
+data Said { is_coming: Bool, dish: ZeroOrOne? = none, avoids: Avoids? = none }
 
 type Step =
   | move(GuestNumber, ZeroOrOne)
   | unseat(GuestNumber)
   | trade(GuestNumber, GuestNumber)
-  | reply(ZeroOrOne, Said)
+  | reply(ZeroOrOne, GuestNumber, Said)  // by a party, for a guest who may not be its own
+  | reply_for_both(ZeroOrOne, Said, Said)
   | add_rule(GuestNumber, GuestNumber)
   | remove_rule(GuestNumber, GuestNumber)
   | rename(GuestNumber)
+  | add_guest(GuestNumber)
+  | remove_guest(GuestNumber)
+  | add_party(ZeroOrOne)
+  | remove_party(ZeroOrOne)
+  | add_dish(ZeroOrOne)
+  | rename_dish(ZeroOrOne)
+  | remove_dish(ZeroOrOne)
+  | add_table(ZeroOrOne)
+  | resize_table(ZeroOrOne, FewSeats)
+  | remove_table(ZeroOrOne)
   | close
   | reopen
+
+// ## The model
 
 data Person {
   is_coming: Bool? = none,
   dish: Int? = none,
-  has_allergy: Bool = false,
+  avoids: Avoids = :nothing,
   table: Int? = none,
 }
 
 data Model {
-  people: List<Person> = List.filled(4, Person {}),
+  parties: Set<Int> = Set.of([0, 1]),
+  people: Map<Int, Person> = Map.of([0, 1, 2, 3], n => (n, Person {})),
+  dishes: Set<Int> = Set.of([0, 1]),
+  seats: Map<Int, Int> = Map.of([0, 1], table => (table, 2)),
   rules: List<(Int, Int)> = [],
   is_closed: Bool = false,
-}
-
-fn Model.sitting_at(self, table: Int) -> List<Int> {
-  [0, 1, 2, 3].filter(n => @people[n].table == table and @people[n].is_coming != false)
+  closings: Int = 0,
 }
 
 fn Model.is_sound(self) -> Bool {
-  [0, 1].all(table => {
-    here = @sitting_at(table)
-    here.size <= 2 and not @rules.any(((a, b)) => here.has(a) and here.has(b))
+  @people.all((n, person) => {
+    @parties.has(n / 2)
+      and (if person.dish is some(dish) { @dishes.has(dish) } else { true })
+      and (if person.table is some(table) { @seats.has(table) } else { true })
   })
+    and @rules.all(((a, b)) => @people.has(a) and @people.has(b))
+    and @seats.all((table, seats) => {
+      here = @people.filter((_, person) => person.table == table and person.is_coming != false)
+      here.size <= seats and not @rules.any(((a, b)) => here.has(a) and here.has(b))
+    })
+}
+
+fn Model.coming(self) -> List<Person> {
+  @people.values().filter(person => person.is_coming == true)
+}
+
+// Returns false if the party may not say this.
+fn Model.hear(edit self, party: Int, n: Int, said: Said) -> Bool {
+  if @is_closed or n / 2 != party { return false }
+  if said.dish is some(dish) and not @dishes.has(dish) { return false }
+  edit person = @people.get(n) else return false
+  person.is_coming = said.is_coming
+  if said.dish is some(dish) { person.dish = dish }
+  if not said.is_coming { person.dish = none }
+  if said.avoids is some(avoids) { person.avoids = avoids }
+  true
 }
 
 // Returns the model after the step, or none if the step should be refused.
@@ -46,38 +93,61 @@ fn Model.after(self, step: Step) -> Model? {
   var next = copy self
   match step {
     :move(n, table) => {
-      if @people[n].is_coming == false { return none }
+      if (try @people.get(n)).is_coming == false { return none }
       next.people[n].table = table
     }
-    :unseat(n) => next.people[n].table = none
+    :unseat(n) => next.people[n] = Person { ..(try @people.get(n)), table: none }
     :trade(a, b) => {
-      if a == b or @people[a].is_coming == false or @people[b].is_coming == false { return none }
-      next.people[a].table = @people[b].table
-      next.people[b].table = @people[a].table
+      (first, second) = (try @people.get(a), try @people.get(b))
+      if a == b or first.is_coming == false or second.is_coming == false { return none }
+      next.people[a].table = second.table
+      next.people[b].table = first.table
     }
-    :reply(party, said) => {
-      if @is_closed or said.guest / 2 != party { return none }
-      edit person = next.people[said.guest]
-      person.is_coming = said.is_coming
-      if said.dish is some(dish) { person.dish = dish }
-      if not said.is_coming { person.dish = none }
-      if said.has_allergy is some(has_allergy) { person.has_allergy = has_allergy }
+    :reply(party, n, said) => if not next.hear(party, n, said) { return none }
+    :reply_for_both(party, first, second) => {
+      if not next.hear(party, party * 2, first) { return none }
+      if not next.hear(party, party * 2 + 1, second) { return none }
     }
     :add_rule(a, b) => {
       if a == b or @rules.has((a, b)) or @rules.has((b, a)) { return none }
       next.rules.push((a, b))
     }
     :remove_rule(a, b) => _ = next.rules.remove(try @rules.find((a, b)))
-    :rename(_) => {}
+    :rename(n) => if not @people.has(n) { return none }
+    :add_guest(n) => if not @people.has(n) { next.people[n] = Person {} }
+    :remove_guest(n) => _ = try next.people.swap_remove(n)
+    :add_party(party) => next.parties.add(party)
+    :remove_party(party) => {
+      if not next.parties.swap_remove(party) { return none }
+      next.people.retain((n, _) => n / 2 != party)
+    }
+    :add_dish(dish) => next.dishes.add(dish)
+    :rename_dish(dish) => if @is_closed or not @dishes.has(dish) { return none }
+    :remove_dish(dish) => if not next.dishes.swap_remove(dish) { return none }
+    :add_table(table) => if not @seats.has(table) { next.seats[table] = 2 }
+    :resize_table(table, seats) => {
+      if not @seats.has(table) { return none }
+      next.seats[table] = seats
+    }
+    :remove_table(table) => {
+      _ = try next.seats.swap_remove(table)
+      for _, edit person in next.people {
+        if person.table == table { person.table = none }
+      }
+    }
     :close => {
-      if @people.any(person => person.is_coming == true and person.dish is none) { return none }
+      if @coming().any(person => person.dish is none) { return none }
+      if not @is_closed { next.closings += 1 }
       next.is_closed = true
     }
     :reopen => next.is_closed = false
   }
 
+  if @is_closed and (next.dishes != @dishes or next.coming().size != @coming().size) { return none }
   if next.is_sound() { next } else { none }
 }
+
+// ## The same steps on a Wedding
 
 fn small_wedding() -> Wedding {
   var wedding = Wedding("Kim and Lee")
@@ -92,20 +162,24 @@ fn small_wedding() -> Wedding {
 }
 
 fn Said.answer(self) -> Answer {
-  var answer = Answer { is_attending: @is_coming, dish_id: @dish.map(n => "{n}") }
-  if @has_allergy is some(has_allergy) {
-    answer.allergies = if has_allergy { some(["nuts"]) } else { some([]) }
+  Answer {
+    is_attending: @is_coming,
+    dish_id: @dish.map(n => "{n}"),
+    allergies: @avoids.map(avoids => avoids.allergies()),
   }
-
-  answer
 }
 
+// The server never uses an id twice, so adding what's already there does nothing.
 fn take_step(edit wedding: Wedding, step: Step, new_id: Str) {
   match step {
     :move(n, table) => wedding.move_guest("{n}", "{table}")
     :unseat(n) => wedding.move_guest("{n}", none)
     :trade(a, b) => wedding.swap_guests("{a}", "{b}")
-    :reply(party, said) => wedding.reply("{party}", Map.of_pairs([("{said.guest}", said.answer())]))
+    :reply(party, n, said) => wedding.reply("{party}", Map.of_pairs([("{n}", said.answer())]))
+    :reply_for_both(party, first, second) => wedding.reply("{party}", Map.of_pairs([
+      ("{party * 2}", first.answer()),
+      ("{party * 2 + 1}", second.answer()),
+    ]))
     :add_rule(a, b) => wedding.add_rule(new_id, Pair { first: "{a}", second: "{b}" })
     :remove_rule(a, b) => {
       ids = wedding.keep_apart
@@ -114,6 +188,22 @@ fn take_step(edit wedding: Wedding, step: Step, new_id: Str) {
       wedding.remove_rule(ids.first() else "missing")
     }
     :rename(n) => wedding.rename_guest("{n}", "Name {new_id}")
+    :add_guest(n) => if not wedding.guests.has("{n}") {
+      wedding.add_guest("{n}", "{n / 2}", "Guest")
+    }
+    :remove_guest(n) => wedding.remove_guest("{n}")
+    :add_party(party) => if not wedding.parties.has("{party}") {
+      wedding.add_party("{party}", "Party")
+    }
+    :remove_party(party) => wedding.remove_party("{party}")
+    :add_dish(dish) => if not wedding.dishes.has("{dish}") { wedding.add_dish("{dish}", "Dish") }
+    :rename_dish(dish) => wedding.rename_dish("{dish}", "Dish {new_id}")
+    :remove_dish(dish) => wedding.remove_dish("{dish}")
+    :add_table(table) => if not wedding.tables.has("{table}") {
+      wedding.add_table("{table}", Table { name: "Table", seats: 2 })
+    }
+    :resize_table(table, seats) => wedding.change_table("{table}", none, seats)
+    :remove_table(table) => wedding.remove_table("{table}")
     :close => wedding.close_meals()
     :reopen => wedding.reopen_meals()
   }
@@ -124,25 +214,82 @@ fn is_accepted(edit wedding: Wedding, step: Step, new_id: Str) -> Bool {
   true
 }
 
-test "a wedding accepts the same edits as a plain model, and ends up the same" (steps: List<Step>) {
+// ## Comparing them
+
+fn expect_same_plan(wedding: Wedding, model: Model) {
+  expect wedding.parties.keys().sorted() == model.parties.keys().map(n => "{n}").sorted()
+  expect wedding.dishes.keys().sorted() == model.dishes.keys().map(n => "{n}").sorted()
+  expect wedding.tables.map((id, table) => "{id}: {table.seats}").sorted()
+    == model.seats.map((table, seats) => "{table}: {seats}").sorted()
+  expect wedding.keep_apart.map((_, pair) => "{pair.first} {pair.second}")
+    == model.rules.map(((a, b)) => "{a} {b}")
+
+  expect wedding.guests.size == model.people.size
+  for n, person in model.people {
+    guest = wedding.guests["{n}"]
+    expect guest.party_id == "{n / 2}"
+    expect guest.table_id == person.table.map(table => "{table}")
+    expect (guest.attendance is :attending) == (person.is_coming == true)
+    expect (guest.attendance is :declined) == (person.is_coming == false)
+    expect guest.dish_id == person.dish.map(dish => "{dish}")
+    expect guest.allergies == person.avoids.allergies()
+  }
+}
+
+fn expect_same_order(wedding: Wedding, model: Model) {
+  expect (wedding.order() is not none) == model.is_closed
+  order = wedding.order() else return
+  expect order.revision == model.closings and order.lines.size == model.dishes.size
+  for dish in model.dishes {
+    eaters = model.coming().filter(person => person.dish == dish)
+    allergic = eaters.filter(person => person.avoids is not :nothing)
+    expect order.lines["{dish}"].total == eaters.size
+    expect order.lines["{dish}"].allergies
+      == allergic.map(person => person.avoids.allergies()).sorted()
+  }
+}
+
+fn expect_same_as_model(steps: [Step]) {
   var wedding = small_wedding(), model = Model {}
   for at, step in steps {
     (before, expected) = (copy wedding, model.after(step))
     expect is_accepted(edit wedding, step, "{at}") == (expected is not none)
     if expected is some(next) { model = next } else { expect wedding == before }
-
-    for n, person in model.people {
-      guest = wedding.guests["{n}"]
-      expect guest.table_id == person.table.map(table => "{table}")
-      expect (guest.attendance is :declined) == (person.is_coming == false)
-    }
-
-    expect (wedding.order() is not none) == model.is_closed
-    order = wedding.order() else continue
-    for dish in 0..2 {
-      eaters = model.people.filter(person => person.is_coming == true and person.dish == dish)
-      expect order.lines["{dish}"].total == eaters.size
-      expect order.lines["{dish}"].allergies.size == eaters.count(person => person.has_allergy)
-    }
+    expect_same_plan(wedding, model)
+    expect_same_order(wedding, model)
   }
+}
+
+test "a wedding accepts the same edits as a plain model, and ends up the same" (steps: List<Step>) {
+  expect_same_as_model(steps)
+}
+
+// Random steps seldom get this far. Guest 0 has declined and given up a seat at the first table,
+// which 1 and 2 now fill. Guests 0 and 1 are kept apart, and 2 and 3 have the same meal.
+const busy_start: List<Step> = [
+  :move(0, 0),
+  :reply_for_both(
+    0,
+    Said { is_coming: false, avoids: :nuts },
+    Said { is_coming: true, dish: 1, avoids: :egg_and_soy },
+  ),
+  :reply_for_both(
+    1,
+    Said { is_coming: true, dish: 1, avoids: :nuts },
+    Said { is_coming: true, dish: 1, avoids: :nuts },
+  ),
+  :move(1, 0),
+  :move(2, 0),
+  :move(3, 1),
+  :add_rule(0, 1),
+]
+
+test "every step of the busy start is accepted" {
+  var wedding = small_wedding()
+  for step in busy_start + [Step.close] { expect is_accepted(edit wedding, step, "rule") }
+}
+
+test "a busy wedding agrees with the plain model too" (steps: List<Step>, is_closed: Bool) {
+  closing: List<Step> = if is_closed { [:close] } else { [] }
+  expect_same_as_model(busy_start + closing + steps)
 }
