@@ -51,6 +51,23 @@ pub fn Wedding.order(self) -> Order? {
     }
   }
 
+  // Each guest who has allergies gets a plate of their own, even if another's are the same.
+  claim if result is some(order) {
+    every id, line in order.lines {
+      line.allergies.size
+          == @guests.count((_, guest) => guest.dish_id == id and not guest.allergies.is_empty())
+        and every listed: Allergies {
+          listed.is_empty()
+            or line.allergies.count_of(listed)
+              == @guests.count((_, guest) => guest.dish_id == id and guest.allergies == listed)
+        }
+    }
+  }
+
+  claim if result is some(order) {
+    order.revision == @order_revision and order.lines.keys() == @dishes.keys()
+  }
+
   // Nobody who's coming goes without a meal, or has an allergy left off their dish.
   claim if result is some(order) {
     every _, guest in @guests {
@@ -85,6 +102,11 @@ fn order_line(guests: Map<Text, Guest>, dish_id: Str, dish: Name) -> OrderLine {
   // Two guests with the same allergies get a plate each.
   claim result.allergies.size
     == guests.count((_, guest) => guest.dish_id == dish_id and not guest.allergies.is_empty())
+  claim every listed: Allergies {
+    listed.is_empty()
+      or result.allergies.count_of(listed)
+        == guests.count((_, guest) => guest.dish_id == dish_id and guest.allergies == listed)
+  }
 
   allergies = guests.filter_map((_, guest) => {
     if guest.dish_id == dish_id and not guest.allergies.is_empty() {
@@ -93,6 +115,17 @@ fn order_line(guests: Map<Text, Guest>, dish_id: Str, dish: Name) -> OrderLine {
       none
     }
   })
+
+  spec eaters = guests.entry_list()
+    .filter(entry => entry.value.dish_id == dish_id and not entry.value.allergies.is_empty())
+  prove identical(allergies, eaters.map(entry => entry.value.allergies))
+  prove every listed: Allergies {
+    listed.is_empty()
+      or allergies.count_of(listed)
+        == guests.count((_, guest) => guest.dish_id == dish_id and guest.allergies == listed)
+  }
+
+  prove is_permutation(allergies.sorted(), allergies)
 
   // They're sorted so that their order doesn't follow the guest list's.
   OrderLine {
