@@ -8,6 +8,7 @@ import server/auth
 import server/config
 import server/http
 import server/saved_state
+import ./privacy
 import ./routes/meals
 import ./routes/parties
 import ./routes/replies

@@ -563,6 +563,27 @@ test "neither a caterer nor another party can tell that a party has replied" {
   })
 }
 
+test "a caterer can't tell from a closed order whose plate is whose, or what a guest is called" {
+  is_about_names = each(false, true)
+  two_worlds.run(with_server, worlds => {
+    Feud { couple, smiths, ann, bob, .. } = set_up_feud()
+    (cook, beef) = (signed_in("cook", issue(couple, "caterer")), add_dish(couple, "Beef"))
+    as_told = [accepts(ann, beef, ["nuts"]), accepts(bob, beef, ["kiwi"])]
+    traded = [accepts(ann, beef, ["kiwi"]), accepts(bob, beef, ["nuts"])]
+    expect smiths.reply(as_told).status() == 204
+    _ = worlds.secretly(owner: couple, outsiders: [cook], () => {
+      if is_about_names {
+        couple.patch("/guests/{ann}", named("Zoe"))
+      } else {
+        smiths.reply(traded)
+      }
+    })
+
+    expect couple.post("/meals/close", "").status() == 204
+    expect cook.get("/order").int_at("dishes.0.allergies.size") == 2
+  })
+}
+
 test "whatever fails, a swap that's retried happens once, and whole" {
   with_server(() => {
     Feud { couple, ann, di, .. } = set_up_feud()

@@ -64,8 +64,13 @@ pub fn Wedding.order(self) -> Order? {
     }
   }
 
+  // Its dishes are in the menu's order, and its plates are sorted.
   claim if result is some(order) {
-    order.revision == @order_revision and order.lines.keys() == @dishes.keys()
+    order.revision == @order_revision
+      and order.lines.keys() == @dishes.keys()
+      and every _, line in order.lines {
+        line.allergies.sorted((a, b) => a < b) and not line.allergies.has([])
+      }
   }
 
   // Nobody who's coming goes without a meal, or has an allergy left off their dish.
@@ -98,6 +103,7 @@ spec fn has_every_allergy(line: OrderLine, guests: Map<Text, Guest>, dish_id: St
 
 fn order_line(guests: Map<Text, Guest>, dish_id: Str, dish: Name) -> OrderLine {
   claim has_every_allergy(result, guests, dish_id)
+  claim result.allergies.sorted((a, b) => a < b) and not result.allergies.has([])
 
   // Two guests with the same allergies get a plate each.
   claim result.allergies.size
@@ -126,6 +132,7 @@ fn order_line(guests: Map<Text, Guest>, dish_id: Str, dish: Name) -> OrderLine {
   }
 
   prove is_permutation(allergies.sorted(), allergies)
+  proof allergy_order.can_be_sorted(allergies)
 
   // They're sorted so that their order doesn't follow the guest list's.
   OrderLine {

@@ -5,6 +5,7 @@ part guest_list, menu, replies, seating, keep_apart, order
 import json { Json }
 import unicode
 import server/store
+import ./lemmas/allergy_order
 import ./names { Names }
 import ./refusal { Refusal }
 
@@ -136,7 +137,7 @@ pub type Wedding {
   }
 
 // Says that each of `others` who has a dish is among `guests`, with the same dish and allergies.
-spec fn has_plates_of(guests: Map<Text, Guest>, others: Map<Text, Guest>) -> Bool {
+pub spec fn has_plates_of(guests: Map<Text, Guest>, others: Map<Text, Guest>) -> Bool {
   every id, other in others {
     other.dish_id is none
       or (guests.get(id) is some(guest)

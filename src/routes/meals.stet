@@ -3,7 +3,7 @@ import json { Json }
 import server/http { Request, Response, SignedIn }
 import server/verbs { Verbs }
 import ../state { database }
-import ../wedding { Allergies }
+import ../wedding { Allergies, Order }
 import ./plan { Named }
 
 pub fn add_routes(edit router: http.Router<Text>) {
@@ -35,11 +35,15 @@ fn reopen(caller: SignedIn<Text>, request: Request) -> Response {
   plan.change(caller, request, wedding => wedding.reopen_meals())
 }
 
-data LineView is Json { dish: Text, total: Int, allergies: List<Allergies> }
-data OrderView is Json { revision: Int, dishes: List<LineView> }
+pub data LineView is Json { dish: Text, total: Int, allergies: List<Allergies> }
+pub data OrderView is Json { revision: Int, dishes: List<LineView> }
 
 fn show_order(caller: SignedIn<Text>, request: Request) -> OrderView {
-  order = database.read(request, state => state.order(caller))
+  view(database.read(request, state => state.order(caller)))
+}
+
+// privacy.stet proves what this can't depend on, so put anything new here and not in the handler.
+pub fn view(order: Order) -> OrderView {
   OrderView {
     revision: order.revision,
     dishes: order.lines.map((_, line) => LineView {
