@@ -89,9 +89,7 @@ pub fn State.invitation(self, caller: SignedIn<Text>) -> Invitation {
     @tokens.row(caller.id) is some(token)
       and token.holder is :party(party_id)
       and @weddings.row(token.wedding_id) is some(own)
-      and every id, guest in result.guests {
-        guest.party_id == party_id and own.guests.get(id) == guest
-      }
+      and identical(own.invitation(party_id), some(result))
   }
 
   (wedding_id, party_id) = @admit_party(caller.id)

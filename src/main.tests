@@ -563,6 +563,34 @@ test "neither a caterer nor another party can tell that a party has replied" {
   })
 }
 
+type SeatingSecret = move | unseat | new_rule | removed_rule | new_table
+
+test "a party can't tell how its members are seated, or whom they're kept from" {
+  secret = each(SeatingSecret.all)
+  two_worlds.run(with_server, worlds => {
+    Feud { couple, smiths, joneses, ann, bob, di, tables, rule } = set_up_feud()
+    _ = worlds.secretly(owner: couple, outsiders: [smiths.client, joneses.client], () => {
+      match secret {
+        :move => seat(couple, ann, tables[2])
+        :unseat => couple.delete("/guests/{ann}/seat")
+        :new_rule => couple.post("/keep-apart", pair(bob, di))
+        :removed_rule => couple.delete("/keep-apart/{rule}")
+        :new_table => couple.post("/tables", `{"name":"Porch","seats":1}`)
+      }
+    })
+
+    // The dish's id is made after the secret, so it would show one that came from a counter.
+    beef = add_dish(couple, "Beef")
+    expect smiths.reply([accepts(ann, beef), declines(bob)]).status() == 204
+    expect is_refused(smiths.reply([accepts(di)]), 422, "not_in_party")
+
+    // The couple would be told whether the party has a rule.
+    for party in [smiths, joneses] {
+      expect is_refused(party.client.delete("/parties/{party.id}"), 403, "wrong_role")
+    }
+  })
+}
+
 test "a caterer can't tell from a closed order whose plate is whose, or what a guest is called" {
   is_about_names = each(false, true)
   two_worlds.run(with_server, worlds => {

@@ -1,10 +1,11 @@
-// Proves what can't be learned from what a caterer is sent. Each proof compares two weddings that
-// differ in everything that's hidden. Nothing calls this code.
+// Proves what can't be learned from what a caterer or a party is sent. Each proof compares two
+// weddings that differ in everything that's hidden. Nothing calls this code.
 part lemmas/plates
 
 import ./lemmas/allergy_order
 import ./routes/meals
-import ./wedding { Allergies, Guest, Wedding, has_plates_of }
+import ./routes/replies
+import ./wedding { Allergies, Guest, Wedding, has_plates_of, members_of }
 
 // ## A caterer
 
@@ -55,4 +56,24 @@ pub proof fn closed_order_stays_the_same(was: Wedding, now: Wedding) {
 
   same_plates(was.guests, now.guests)
   order_shows_only_plates(was, now)
+}
+
+// ## A party
+
+// Says that two weddings agree in what's the party's business. Their seating, their rules and all
+// the other parties may differ.
+spec fn look_alike_to(party_id: Str, a: Wedding, b: Wedding) -> Bool {
+  a.name == b.name
+    and a.parties.get(party_id) == b.parties.get(party_id)
+    and a.are_meals_closed == b.are_meals_closed
+    and identical(a.dishes, b.dishes)
+    and identical(members_of(a.guests, party_id), members_of(b.guests, party_id))
+}
+
+pub proof fn invitation_shows_nothing_else(party_id: Str, a: Wedding, b: Wedding) {
+  require look_alike_to(party_id, a, b)
+  claim identical(a.invitation(party_id), b.invitation(party_id))
+  claim if a.invitation(party_id) is some(first) and b.invitation(party_id) is some(second) {
+    replies.view(first) == replies.view(second)
+  }
 }

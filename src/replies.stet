@@ -1,4 +1,4 @@
-// A party's reply, and what a party may see of the wedding.
+// A party's reply.
 part of wedding
 
 // One guest's part of a reply. A dish or allergies that are left out stay as they were, so that
@@ -38,24 +38,17 @@ fn with_answers(guests: Map<Text, Guest>, answers: Map<Text, Answer>) -> Map<Tex
   answered
 }
 
-fn Wedding.names_in(self, party_id: Str) -> Names {
-  var names = Names()
-  for _, guest in @guests {
-    if guest.party_id == party_id { names.add(guest.name) }
-  }
-
-  names
-}
-
 // Says that nothing is wrong with a reply, unless it's where its guests would sit.
 spec fn is_valid_reply(wedding: Wedding, party_id: Str, answers: Map<Text, Answer>) -> Bool {
-  wedding.parties.has(party_id) and not wedding.are_meals_closed and every id, answer in answers {
-    wedding.guests.get(id)?.party_id == party_id
-      and (if answer.dish_id is some(dish_id) { wedding.dishes.has(dish_id) })
-      and (if answer.allergies is some(listed) {
-        every allergy in listed { not wedding.names_in(party_id).appear_in(allergy) }
-      })
-  }
+  wedding.invitation(party_id) is some(invitation)
+    and not wedding.are_meals_closed
+    and every id, answer in answers {
+      wedding.guests.get(id)?.party_id == party_id
+        and (if answer.dish_id is some(dish_id) { wedding.dishes.has(dish_id) })
+        and (if answer.allergies is some(listed) {
+          every allergy in listed { not invitation.names().appear_in(allergy) }
+        })
+    }
 }
 
 // The table where the guest would sit, given their part of a reply.
@@ -135,19 +128,20 @@ pub fn Wedding.reply(edit self, party_id: Str, answers: Map<Text, Answer>) {
     succeeds == is_valid_reply(old self, party_id, answers)
   }
 
-  if not @parties.has(party_id) { fail Refusal.no_such_party }
-  @check_meals_are_open()
-  names = @names_in(party_id)
-  for id, answer in answers {
-    if @guests.get(id)?.party_id != party_id { fail Refusal.not_in_party }
-    if answer.dish_id is some(dish_id) and not @dishes.has(dish_id) { fail Refusal.not_on_menu }
-    if answer.allergies is some(listed) and listed.any(allergy => names.appear_in(allergy)) {
-      fail Refusal.name_in_allergy
-    }
-  }
+  invitation = @invitation(party_id) else fail Refusal.no_such_party
+  invitation.check_reply(answers)
 
   proof only_a_return_needs_a_seat(self, answers)
   proposed = with_answers(@guests, answers)
+
+  // This ties the check below to `fits_the_seating`.
+  prove every id, guest in @guests {
+    proposed.get(id)?.seat() == seat_after(guest, answers.get(id))
+  }
+
+  prove fits_the_seating(self, answers)
+    == ((every id, table in @tables { head_count(proposed, id) <= table.seats })
+      and (every _, pair in @keep_apart { not pair.sits_together(proposed) }))
   @check_seating(proposed)
   @guests = proposed
 }
@@ -173,28 +167,4 @@ pub fn Wedding.differs_only_in_replies_of(self, party_id: Str, was: Wedding) -> 
 
 fn Guest.is_same_place(self, other: Guest) -> Bool {
   @party_id == other.party_id and @name == other.name and @table_id == other.table_id
-}
-
-// All that a party may see.
-pub data Invitation {
-  wedding_name: Name,
-  party_name: Name,
-  are_meals_closed: Bool,
-  dishes: Map<Text, Name>,
-  guests: Map<Text, Guest>,
-}
-
-pub fn Wedding.invitation(self, party_id: Str) -> Invitation? {
-  claim (result is not none) == @parties.has(party_id)
-  claim if result is some(invitation) {
-    every _, guest in invitation.guests { guest.party_id == party_id }
-  }
-
-  Invitation {
-    wedding_name: @name,
-    party_name: try @parties.get(party_id),
-    are_meals_closed: @are_meals_closed,
-    dishes: @dishes,
-    guests: @guests.filter((_, guest) => guest.party_id == party_id),
-  }
 }

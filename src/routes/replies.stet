@@ -4,7 +4,7 @@ import json { Json }
 import server/http { Request, Response, SignedIn }
 import server/verbs { Verbs }
 import ../state { database }
-import ../wedding { Allergies, Answer, Attendance }
+import ../wedding { Allergies, Answer, Attendance, Invitation }
 import ./plan { DishView }
 
 pub fn add_routes(edit router: http.Router<Text>) {
@@ -14,10 +14,17 @@ pub fn add_routes(edit router: http.Router<Text>) {
 }
 
 // This isn't the couple's view of a guest, so that what's added there stays hidden from parties.
-data MemberView { id: Text, name: Text, attendance: Attendance, dish: Text?, allergies: Allergies }
-MemberView is Json { writes_null = true }
+pub data MemberView {
+  id: Text,
+  name: Text,
+  attendance: Attendance,
+  dish: Text?,
+  allergies: Allergies,
+}
 
-data InvitationView is Json {
+pub MemberView is Json { writes_null = true }
+
+pub data InvitationView is Json {
   wedding: Text,
   party: Text,
   meals_closed: Bool,
@@ -26,18 +33,22 @@ data InvitationView is Json {
 }
 
 fn show(caller: SignedIn<Text>, request: Request) -> InvitationView {
-  invitation = database.read(request, state => state.invitation(caller))
+  view(database.read(request, state => state.invitation(caller)))
+}
+
+// privacy.stet proves what this can't depend on, so put anything new here and not in the handler.
+pub fn view(invitation: Invitation) -> InvitationView {
   InvitationView {
     wedding: invitation.wedding_name,
     party: invitation.party_name,
     meals_closed: invitation.are_meals_closed,
     menu: plan.menu_view(invitation.dishes),
-    guests: invitation.guests.map((id, guest) => MemberView {
-      id,
-      name: guest.name,
-      attendance: guest.attendance,
-      dish: guest.dish_id,
-      allergies: guest.allergies,
+    guests: invitation.members.map(member => MemberView {
+      id: member.id,
+      name: member.name,
+      attendance: member.attendance,
+      dish: member.dish_id,
+      allergies: member.allergies,
     }),
   }
 }
