@@ -5,6 +5,10 @@
   the plan remembers their table, and they return to it if they accept after all. That reply is
   refused if someone they must be kept from sits there now, or if the table has filled up. The
   party is only told to ask the couple, who can then move someone or clear that guest's table.
+- **Is it all right that a party can guess why it must ask the couple?** A full table and a
+  keep-apart rule get the same refusal. But a party can try again while its other members decline,
+  which may free a seat, and so get a hint of which it was. Only accepting every such reply, and
+  leaving the guest without a table, would hide that, and SPEC.md says to refuse it.
 - **What if someone types a name into an allergy?** Allergies are free text, since no fixed list has
   them all. One that names a member of the party is refused, unless it's a single word, because
   Ginger may be allergic to ginger. Other parties' names aren't looked for, since a refusal would

@@ -97,6 +97,9 @@ pub fn State.invitation(self, caller: SignedIn<Text>) -> Invitation {
 }
 
 pub fn State.reply(edit self, tx: Tx, answers: Map<Text, Answer>) {
+  // A party is never told that a table is full, or that there's a keep-apart rule.
+  claim before Refusal.to_error(refusal) { refusal is not :table_full | :kept_apart }
+
   (wedding_id, party_id) = @admit_party(tx.user_id)
   @change_wedding(wedding_id, wedding => {
     wedding.reply(party_id, answers) catch refusal { fail refusal.for_party() }

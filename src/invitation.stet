@@ -68,16 +68,18 @@ fn Invitation.names(self) -> Names {
   names
 }
 
-// Refuses a reply for any reason but the seating. It's given only what the party may see, so a
-// refusal from here can't tell them anything more.
-fn Invitation.check_reply(self, answers: Map<Text, Answer>) {
-  if @are_meals_closed { fail Refusal.meals_closed }
+// Returns why a reply is refused, if it's for anything but the seating. It's given only what the
+// party may see, so its answer can't tell them anything more.
+pub fn Invitation.refusal(self, answers: Map<Text, Answer>) -> Refusal? {
+  if @are_meals_closed { return :meals_closed }
   (ids, names) = (Set.of(@members.map(member => copy member.id)), @names())
   for id, answer in answers {
-    if not ids.has(id) { fail Refusal.not_in_party }
-    if answer.dish_id is some(dish_id) and not @dishes.has(dish_id) { fail Refusal.not_on_menu }
+    if not ids.has(id) { return :not_in_party }
+    if answer.dish_id is some(dish_id) and not @dishes.has(dish_id) { return :not_on_menu }
     if answer.allergies is some(listed) and listed.any(allergy => names.appear_in(allergy)) {
-      fail Refusal.name_in_allergy
+      return :name_in_allergy
     }
   }
+
+  none
 }

@@ -591,6 +591,40 @@ test "a party can't tell how its members are seated, or whom they're kept from" 
   })
 }
 
+// Di is a party of one. A larger party can learn more, as the next test shows.
+test "a guest who must ask the couple can't tell a keep-apart rule from a full table" {
+  two_worlds.run(with_server, worlds => {
+    Feud { couple, joneses, ann, bob, di, tables, .. } = set_up_feud()
+    expect joneses.reply([declines(di)]).status() == 204
+    expect couple.patch("/tables/{tables[1]}", `{"seats":1}`).status() == 204
+    _ = worlds.secretly_either(
+      owner: couple,
+      outsiders: [joneses.client],
+      () => seat(couple, ann, tables[1]),
+      () => seat(couple, bob, tables[1]),
+    )
+    expect is_refused(joneses.reply([accepts(di)]), 409, "ask_the_couple")
+  })
+}
+
+test "another member's declining makes room at a full table, but doesn't get around a rule" {
+  is_for_rule = each(false, true)
+  with_server(() => {
+    Feud { couple, smiths, ann, bob, di, tables, .. } = set_up_feud()
+    expect smiths.reply([declines(ann)]).status() == 204
+    blocked = if is_for_rule {
+      seat(couple, di, tables[0])
+    } else {
+      couple.patch("/tables/{tables[0]}", `{"seats":1}`)
+    }
+
+    expect blocked.status() == 204
+    expect is_refused(smiths.reply([accepts(ann)]), 409, "ask_the_couple")
+    expect smiths.reply([accepts(ann), declines(bob)]).status()
+      == if is_for_rule { 409 } else { 204 }
+  })
+}
+
 test "a caterer can't tell from a closed order whose plate is whose, or what a guest is called" {
   is_about_names = each(false, true)
   two_worlds.run(with_server, worlds => {

@@ -3,9 +3,10 @@
 part lemmas/plates
 
 import ./lemmas/allergy_order
+import ./refusal { Refusal }
 import ./routes/meals
 import ./routes/replies
-import ./wedding { Allergies, Guest, Wedding, has_plates_of, members_of }
+import ./wedding { Allergies, Answer, Guest, Wedding, has_plates_of, members_of, takes_back_a_seat }
 
 // ## A caterer
 
@@ -76,4 +77,74 @@ pub proof fn invitation_shows_nothing_else(party_id: Str, a: Wedding, b: Wedding
   claim if a.invitation(party_id) is some(first) and b.invitation(party_id) is some(second) {
     replies.view(first) == replies.view(second)
   }
+}
+
+// Says that a member of the party who had declined now accepts.
+spec fn has_a_return(wedding: Wedding, party_id: Str, answers: Map<Text, Answer>) -> Bool {
+  any member in members_of(wedding.guests, party_id) {
+    member.attendance is :declined
+      and answers.get(member.id) is some(answer)
+      and answer.is_attending
+  }
+}
+
+proof fn own_return(wedding: Wedding, party_id: Str, answers: Map<Text, Answer>) {
+  claim if wedding.invitation(party_id) is some(invitation)
+      and invitation.refusal(answers) is none
+      and takes_back_a_seat(wedding, answers) {
+    has_a_return(wedding, party_id, answers)
+  }
+
+  if wedding.invitation(party_id) is some(invitation) and invitation.refusal(answers) is none {
+    prove every id, _ in answers {
+      any member in invitation.members { member.id == id }
+    }
+
+    prove every member in invitation.members {
+      wedding.guests.get(member.id)?.attendance == member.attendance
+    }
+  }
+}
+
+// Makes a reply, and returns what the party is told if it's refused.
+fn refusal_of(edit wedding: Wedding, party_id: Str, answers: Map<Text, Answer>) -> Refusal? {
+  claim match (old wedding).invitation(party_id) {
+    none => result == :no_such_party
+    some(invitation) => match invitation.refusal(answers) {
+      some(reason) => result == reason.for_party()
+      none => result is none
+        or (result == :ask_the_couple and has_a_return(old wedding, party_id, answers))
+    }
+  }
+
+  proof own_return(wedding, party_id, answers)
+  wedding.reply(party_id, answers) catch refusal { return refusal.for_party() }
+  none
+}
+
+// A reply gets the same response from both weddings, with one exception. If a member who had
+// declined now accepts, it may be accepted by one and get `ask_the_couple` from the other.
+pub fn reply_tells_nothing_else(
+  party_id: Str,
+  answers: Map<Text, Answer>,
+  edit a: Wedding,
+  edit b: Wedding,
+) -> ProofOnly<Bool> fails nothing {
+  claim result
+
+  spec are_alike = look_alike_to(party_id, a, b)
+  spec is_a_return = has_a_return(a, party_id, answers)
+  prove if are_alike { identical(a.invitation(party_id), b.invitation(party_id)) } by {
+    invitation_shows_nothing_else(party_id, a, b)
+  }
+
+  prove if are_alike { is_a_return == has_a_return(b, party_id, answers) }
+  first = refusal_of(edit a, party_id, answers)
+  second = refusal_of(edit b, party_id, answers)
+  proof_only(
+    not are_alike
+      or first == second
+      or (is_a_return
+        and (first, second) is (none, some(:ask_the_couple)) | (some(:ask_the_couple), none))
+  )
 }

@@ -78,7 +78,7 @@ spec fn fits_the_seating(wedding: Wedding, answers: Map<Text, Answer>) -> Bool {
 }
 
 // Says that a guest who gave up a seat by declining now accepts after all.
-spec fn takes_back_a_seat(wedding: Wedding, answers: Map<Text, Answer>) -> Bool {
+pub spec fn takes_back_a_seat(wedding: Wedding, answers: Map<Text, Answer>) -> Bool {
   any id, answer in answers {
     answer.is_attending
       and wedding.guests.get(id) is some(guest)
@@ -128,8 +128,18 @@ pub fn Wedding.reply(edit self, party_id: Str, answers: Map<Text, Answer>) {
     succeeds == is_valid_reply(old self, party_id, answers)
   }
 
+  // Any refusal but the seating's comes from the invitation alone.
+  claim match (old self).invitation(party_id) {
+    none => fails :no_such_party
+    some(invitation) => match invitation.refusal(answers) {
+      some(reason) => fails Refusal(given) and given == reason
+      none => succeeds
+        or (takes_back_a_seat(old self, answers) and (fails :kept_apart or fails :table_full))
+    }
+  }
+
   invitation = @invitation(party_id) else fail Refusal.no_such_party
-  invitation.check_reply(answers)
+  if invitation.refusal(answers) is some(reason) { fail reason }
 
   proof only_a_return_needs_a_seat(self, answers)
   proposed = with_answers(@guests, answers)
