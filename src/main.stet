@@ -15,7 +15,14 @@ import ./routes/replies
 import ./routes/seating
 import ./routes/tokens
 import ./routes/weddings
-import ./state { database }
+import ./state { database, State }
+import ./wedding { Wedding }
+
+// No other route does these as a side effect, or gets around `Wedding`'s claims by starting afresh.
+claim never uses Wedding.close_meals except [meals.close]
+claim never uses Wedding.reopen_meals except [meals.reopen]
+claim never uses Wedding.remove_rule except [seating.remove_rule]
+claim never uses Wedding.new except [State.start_wedding]
 
 fn add_routes(edit router: http.Router<Text>) {
   weddings.add_routes(edit router)
