@@ -53,6 +53,7 @@ pub fn State.start_wedding(edit self, edit tx: Tx, name: Name, hash: [u8; 32]) -
 }
 
 pub fn State.plan(self, caller: SignedIn<Text>) -> Wedding {
+  claim succeeds == (@tokens.row(caller.id)?.holder == :couple)
   claim if succeeds {
     @tokens.row(caller.id) is some(token)
       and token.holder is :couple
@@ -69,14 +70,36 @@ pub fn State.change_plan(edit self, tx: Tx, make_edit: fn(edit Wedding) fails Re
 
 // A party's tokens go with it.
 pub fn State.remove_party(edit self, tx: Tx, party_id: Str) {
+  claim if succeeds and (old @tokens).row(tx.user_id) is some(own) {
+    every id: Text {
+      if (old @tokens).row(id) is some(token) {
+        (@tokens.row(id) is none)
+          == (token.wedding_id == own.wedding_id
+            and token.holder is :party(its_party)
+            and its_party == party_id)
+      }
+    }
+  }
+
   wedding_id = @admit_couple(tx.user_id)
   @change_wedding(wedding_id, wedding => wedding.remove_party(party_id))
   for (id, token) in @tokens.all_with_key(it => it.wedding, wedding_id).to_list() {
+    invariant every other: Text {
+      if (old @tokens).row(other) is some(was) and @tokens.row(other) is none {
+        was.wedding_id == wedding_id and was.holder is :party(its_party) and its_party == party_id
+      }
+    }
+
     if token.holder == :party(party_id) { @tokens.remove(id) }
   }
 }
 
 pub fn State.remove_wedding(edit self, tx: Tx) {
+  claim if succeeds and (old @tokens).row(tx.user_id) is some(own) {
+    @weddings.row(own.wedding_id) is none
+      and every id: Text { @tokens.row(id)?.wedding_id != own.wedding_id }
+  }
+
   wedding_id = @admit_couple(tx.user_id)
   @weddings.remove(wedding_id)
   for id in @tokens.all_with_key(it => it.wedding, wedding_id).keys() { @tokens.remove(id) }
@@ -85,6 +108,7 @@ pub fn State.remove_wedding(edit self, tx: Tx) {
 // ## A party
 
 pub fn State.invitation(self, caller: SignedIn<Text>) -> Invitation {
+  claim succeeds == (@tokens.row(caller.id)?.holder is some(:party(_)))
   claim if succeeds {
     @tokens.row(caller.id) is some(token)
       and token.holder is :party(party_id)
@@ -100,6 +124,22 @@ pub fn State.reply(edit self, tx: Tx, answers: Map<Text, Answer>) {
   // A party is never told that a table is full, or that there's a keep-apart rule.
   claim before Refusal.to_error(refusal) { refusal is not :table_full | :kept_apart }
 
+  // A party's fair reply is accepted, and each of its answers is stored.
+  claim if (old @tokens).row(tx.user_id) is some(token)
+      and token.holder is :party(party_id)
+      and (old @weddings).row(token.wedding_id) is some(was) {
+    succeeds == (is_valid_reply(was, party_id, answers) and fits_the_seating(was, answers))
+  }
+
+  claim if succeeds {
+    (old @tokens).row(tx.user_id) is some(token)
+      and (old @weddings).row(token.wedding_id) is some(was)
+      and @weddings.row(token.wedding_id) is some(now)
+      and every id, answer in answers {
+        was.guests.get(id) is some(guest) and now.guests.get(id) == guest.after(answer)
+      }
+  }
+
   (wedding_id, party_id) = @admit_party(tx.user_id)
   @change_wedding(wedding_id, wedding => {
     wedding.reply(party_id, answers) catch refusal { fail refusal.for_party() }
@@ -110,6 +150,10 @@ pub fn State.reply(edit self, tx: Tx, answers: Map<Text, Answer>) {
 
 // The couple may look too, to see what their caterers do.
 pub fn State.order(self, caller: SignedIn<Text>) -> Order {
+  claim if @tokens.row(caller.id) is some(token) and @weddings.row(token.wedding_id) is some(own) {
+    succeeds == (own.are_meals_closed and token.holder is :couple | :caterer)
+  }
+
   claim if succeeds {
     @tokens.row(caller.id) is some(token)
       and token.holder is not :party(_)
@@ -128,6 +172,11 @@ pub fn State.order(self, caller: SignedIn<Text>) -> Order {
 // ## Tokens
 
 pub fn State.tokens_of(self, caller: SignedIn<Text>) -> List<(Text, Token)> {
+  claim succeeds == (@tokens.row(caller.id)?.holder == :couple)
+  claim if succeeds {
+    every entry in result { @tokens.row(caller.id)?.wedding_id == entry.1.wedding_id }
+  }
+
   @tokens.all_with_key(it => it.wedding, @admit_couple(caller.id)).to_list()
 }
 
@@ -154,6 +203,10 @@ pub fn State.issue_token(
 }
 
 pub fn State.revoke_token(edit self, tx: Tx, id: Str) {
+  claim if succeeds {
+    @tokens.row(id) is none and @tokens.row(tx.user_id)?.holder == :couple
+  }
+
   wedding_id = @admit_couple(tx.user_id)
   token = error.found(@tokens.get(id))
   if token.wedding_id != wedding_id { fail error.not_found() }

@@ -5,7 +5,7 @@ part of wedding
 // changing a meal can't erase an allergy.
 pub data Answer { is_attending: Bool, dish_id: Text? = none, allergies: Allergies? = none }
 
-fn Guest.after(self, answer: Answer) -> Guest {
+pub fn Guest.after(self, answer: Answer) -> Guest {
   claim result.attendance == if answer.is_attending { :attending } else { :declined }
   claim result.dish_id == if answer.is_attending { answer.dish_id else @dish_id } else { none }
   claim result.allergies == (answer.allergies else @allergies)
@@ -39,7 +39,7 @@ fn with_answers(guests: Map<Text, Guest>, answers: Map<Text, Answer>) -> Map<Tex
 }
 
 // Says that nothing is wrong with a reply, unless it's where its guests would sit.
-spec fn is_valid_reply(wedding: Wedding, party_id: Str, answers: Map<Text, Answer>) -> Bool {
+pub spec fn is_valid_reply(wedding: Wedding, party_id: Str, answers: Map<Text, Answer>) -> Bool {
   wedding.invitation(party_id) is some(invitation)
     and not wedding.are_meals_closed
     and every id, answer in answers {
@@ -63,7 +63,7 @@ spec fn seat_after(guest: Guest, answer: Answer?) -> Text? {
 }
 
 // Says that a reply would overfill no table, and seat no pair together.
-spec fn fits_the_seating(wedding: Wedding, answers: Map<Text, Answer>) -> Bool {
+pub spec fn fits_the_seating(wedding: Wedding, answers: Map<Text, Answer>) -> Bool {
   (every table_id, table in wedding.tables {
     wedding.guests.count((id, guest) => seat_after(guest, answers.get(id)) == table_id)
       <= table.seats
