@@ -297,6 +297,10 @@ test "guests are moved and swapped, and a table is never overfull" {
     expect kim.delete("/tables/{small}").status() == 204
     expect kim.get("/wedding").json_at("parties.0.guests.1.table") == "null"
     expect kim.patch("/tables/{large}", `{"seats":3}`).status() == 204
+    expect kim.get("/wedding").text_at("tables.0.name") == "kim table"
+    expect kim.patch("/tables/{large}", named("Top")).status() == 204
+    expect kim.get("/wedding").text_at("tables.0.name") == "Top"
+      and kim.get("/wedding").int_at("tables.0.seats") == 3
     expect seat(kim, bob, large).status() == 204
   })
 }

@@ -1,8 +1,9 @@
 // These tests break each rule in `State.rules` on purpose. The routes never do, so nothing else
 // would notice if a rule were weakened.
+import ./wedding { Pair, Table }
 
-// Two weddings, "kim" and "max", each with the parties "smiths" (Ann) and "joneses" (Di). Each
-// token is named for its wedding and its holder.
+// Two weddings, "kim" and "max", each with the parties "smiths" (Ann) and "joneses" (Di), a table
+// and a rule. Each token is named for its wedding and its holder.
 fn two_weddings() -> State {
   var state = State {}
   for id in ["kim", "max"] {
@@ -12,6 +13,8 @@ fn two_weddings() -> State {
       wedding.add_guest(guest, party, guest)
     }
 
+    wedding.add_table("top", Table { name: "Top", seats: 2 })
+    wedding.add_rule("feud", Pair { first: "ann", second: "di" })
     state.weddings.insert(id, wedding)
     add_token(edit state, "{id} couple", id, :couple)
     add_token(edit state, "{id} smiths", id, :party("smiths"))
@@ -53,6 +56,22 @@ test "only the couple changes their plan, but for a party's own replies" {
   expect allowed_in_plan(wedding => wedding.rename_guest("ann", "Bob")) == ["kim couple"]
   expect allowed_in_plan(wedding => wedding.close_meals()) == ["kim couple"]
   expect allowed(state => state.weddings.remove("kim")) == ["kim couple"]
+}
+
+test "a party can't slip any other edit in with its own reply" {
+  extra = each(0..7)
+  expect allowed_in_plan(wedding => {
+    wedding.reply("smiths", accepting("ann"))
+    match extra {
+      0 => wedding.move_guest("ann", "top")
+      1 => wedding.change_table("top", none, 3)
+      2 => wedding.remove_rule("feud")
+      3 => wedding.add_dish("pie", "Pie")
+      4 => wedding.rename_party("smiths", "Smythes")
+      5 => wedding.rename("Ann and Kim")
+      else => wedding.reply("joneses", accepting("di"))
+    }
+  }) == ["kim couple"]
 }
 
 test "only the couple issues or revokes a token" {

@@ -293,3 +293,15 @@ test "a busy wedding agrees with the plain model too" (steps: List<Step>, is_clo
   closing: List<Step> = if is_closed { [:close] } else { [] }
   expect_same_as_model(busy_start + closing + steps)
 }
+
+// ## Quotas
+
+test "a wedding takes 2,000 parties and 500 tables, and no more" {
+  var wedding = Wedding("Kim and Lee")
+  for n in 0..2_000 { wedding.add_party("{n}", "Party") }
+  expect wedding.add_party("extra", "Party") fails :over_quota
+
+  table = Table { name: "Table", seats: 2 }
+  for n in 0..500 { wedding.add_table("{n}", table) }
+  expect wedding.add_table("extra", table) fails :over_quota
+}
