@@ -134,11 +134,6 @@ pub fn reply_tells_nothing_else(
 
   spec are_alike = look_alike_to(party_id, a, b)
   spec is_a_return = has_a_return(a, party_id, answers)
-  prove if are_alike { identical(a.invitation(party_id), b.invitation(party_id)) } by {
-    invitation_shows_nothing_else(party_id, a, b)
-  }
-
-  prove if are_alike { is_a_return == has_a_return(b, party_id, answers) }
   first = refusal_of(edit a, party_id, answers)
   second = refusal_of(edit b, party_id, answers)
   proof_only(

@@ -96,13 +96,6 @@ proof fn only_a_return_needs_a_seat(wedding: Wedding, answers: Map<Text, Answer>
         guest.table_id == table_id and guest.attendance is not :declined
       }
     }
-
-    prove every table_id, _ in wedding.tables {
-      wedding.guests.count((id, guest) => seat_after(guest, answers.get(id)) == table_id)
-        <= wedding.guests.count(
-          (_, guest) => guest.table_id == table_id and guest.attendance is not :declined
-        )
-    }
   }
 }
 

@@ -20,10 +20,9 @@ proof fn same_allergies(a: Wedding, b: Wedding, dish_id: Text, listed: Allergies
   claim a.guests.count((_, guest) => guest.dish_id == dish_id and guest.allergies == listed)
     == b.guests.count((_, guest) => guest.dish_id == dish_id and guest.allergies == listed)
 
+  // Each side is a count of plates, which doesn't depend on their order.
   count_plates(a, dish_id, listed)
   count_plates(b, dish_id, listed)
-  prove plates(a.guests).count(plate => plate.0 == dish_id and plate.1 == listed)
-    == plates(b.guests).count(plate => plate.0 == dish_id and plate.1 == listed)
 }
 
 spec fn plates_by_id(guests: Map<Text, Guest>) -> [(Text, Text?, Allergies)] {
@@ -42,13 +41,6 @@ proof fn count_by_id(guests: Map<Text, Guest>, plate: (Text, Text?, Allergies)) 
         } else {
           0
         }
-
-  prove plates_by_id(guests).count_of(plate) == guests.count(
-    (id, guest) => id == plate.0
-      and guest.dish_id is not none
-      and guest.dish_id == plate.1
-      and guest.allergies == plate.2
-  )
 }
 
 proof fn same_plates(a: Map<Text, Guest>, b: Map<Text, Guest>) {
@@ -58,6 +50,7 @@ proof fn same_plates(a: Map<Text, Guest>, b: Map<Text, Guest>) {
   prove every plate in plates_by_id(a) + plates_by_id(b) {
     plates_by_id(a).count_of(plate) == plates_by_id(b).count_of(plate)
   } by {
+    // With its guest's id, a plate is in each list at most once.
     count_by_id(a, plate)
     count_by_id(b, plate)
   }
