@@ -22,8 +22,10 @@
 4. No table has more guests than seats.
 5. A caterer sees nothing until meals are closed, and then only totals and allergies, with no names.
 6. The order has a meal for everyone who's coming, with every allergy, and doesn't change while
-   meals are closed.
-7. Only the couple sees or changes their plan. A party sees just its own invitation.
+   meals are closed. Only closing closes them, and only reopening opens them.
+7. Only the couple sees or changes their plan. A party sees just its own invitation, and learns
+   nothing of seating or rules but that it must ask the couple.
+8. Only a reply changes a guest's answer, and no edit drops or reseats a guest whom it isn't about.
 
 ## Other rules
 - A guest who hasn't replied yet can be seated and takes up a seat, but isn't in the order.

@@ -66,27 +66,64 @@ retry a write safely, send an `Idempotency-Key` header. NOTES.md has the finer r
 
 ## What's proved
 
+Replies and seating:
 - A reply is accepted only for the party's own named places, and never makes a new one. A party's
   token changes nothing but its members' answers, and a caterer's changes nothing in the plan.
+- While meals are open, a party's reply for its own members, with dishes from the menu, is accepted
+  and stored, unless a name is spotted in an allergy, or a guest who had declined returns to a table
+  that's full or has someone they're kept from.
 - Two guests who must be kept apart never sit at one table, and no table has more guests than seats.
 - No edit to a plan erases or alters a keep-apart rule, except removing that rule.
+- A new rule for two different guests is accepted, unless they sit together, they have one already
+  or the quota is used up.
 - A guest who hasn't declined can be moved to any table that has a free seat and nobody they're kept
   from. Two seated guests can be swapped if neither's new table has someone they're kept from.
-- There's no order until meals are closed. It then has only dishes, their exact totals and the
-  allergies of those who chose them. Everyone who's coming is counted, with all their allergies.
-- While meals stay closed, the menu and everyone's dish and allergies in the order stay the same.
-- A plan is handed only to a token of its couple, an invitation holds only the caller's own party,
-  and an order goes only to that wedding's caterers and couple. Once a wedding has started, only its
-  couple issues or revokes its tokens.
+- Only a reply changes a guest's attendance, dish or allergies. Their table changes only if they're
+  moved or swapped or it's removed, and they leave the list only if they or their party are removed.
+- An edit to a plan that's refused changes nothing.
 
-The proofs take the server library's store and sign-in on trust.
+The order:
+- Only `POST /meals/close` closes meals, and only `POST /meals/reopen` opens them again.
+- There's no order until meals are closed. It then has only dishes, their exact totals and the
+  allergies of those who chose them. Everyone who's coming is counted, and each who has allergies
+  gets exactly one plate, with all of them.
+- No edit but reopening changes a closed order.
+
+Who sees what:
+- A plan and a list of tokens are handed only to a token of their couple, an invitation only to its
+  party, and an order only to that wedding's caterers and couple. None of those callers is refused,
+  except for an order while meals are open.
+- An order depends only on its revision, the menu, and what's on the plates. Guests' names, parties,
+  seating, rules and the order of the guest list make no difference to it.
+- An invitation depends only on the wedding's name, the menu, whether meals are closed, and the
+  party's own name, members and answers. So does the response to a party's reply, with one
+  exception: when a member who had declined accepts, it may be `ask_the_couple` (see NOTES.md).
+- Once a wedding has started, only its couple issues or revokes its tokens. Removing a party or a
+  wedding removes all of its tokens.
+
+### Where the proofs stop
+
+- They take the server library's store and sign-in on trust, and say nothing of a request that
+  panics or of how long one takes.
+- They begin after a request has been read, and end before its response is written as JSON. The
+  proofs of what an order or an invitation depends on, in src/privacy.stet, cover the record that's
+  sent. That it copies each total and answer faithfully is only tested.
+- An allergy and a dish's name are free text, so no proof keeps a guest's name out of them.
+- The rules about edits cover each method of `Wedding`, including any that's added later. They
+  wouldn't stop a new route from overwriting a plan with a whole other one.
+
+Who may change a plan or a token is also checked at run time, before each change is saved.
 
 ## What's only tested
 
-- Finding a token by its hash, and turning requests and results to and from JSON. That includes
-  leaving seating out of what a party is sent.
-- That other fair edits are accepted. Replies, rules and seating are compared with a plain model.
+- Finding a token by its hash, passing a request's fields to the right edit, and turning results
+  into JSON.
+- That the other fair edits are accepted, such as a removal or a table's new size, and that they
+  leave other dishes, tables and parties alone. Adding and removing each kind of thing, replies,
+  seating, resizing and closing are compared with a plain model.
 - Spotting a name typed into an allergy, which is a best effort (see NOTES.md).
+- That no other response tells a party about seating or rules, or a caterer about names. The server
+  is run with and without a secret, and what they're sent is compared byte for byte.
 - Races, crashes, disk faults, and every route as every kind of caller, all in simulation.
 - Size. test/large_wedding.py runs the built server with 2,000 guests, and slow/full_wedding.sh fills
   the quotas for tables, parties and rules too. A wedding is saved whole at each change, so a write
