@@ -9,6 +9,7 @@ import server/auth
 import server/config
 import server/http
 import server/saved_state
+import server/slots
 import ./privacy
 import ./routes/meals
 import ./routes/parties
@@ -24,6 +25,11 @@ claim never uses Wedding.close_meals except [meals.close]
 claim never uses Wedding.reopen_meals except [meals.reopen]
 claim never uses Wedding.remove_rule except [seating.remove_rule]
 claim never uses Wedding.new except [State.start_wedding]
+
+// All weddings share one store, so a write to any of them has to wait for that wedding's turn.
+claim before saved_state.Database.write(_, _, _, _) inside slots.run_when_free, weddings.start {
+  true
+}
 
 fn add_routes(edit router: http.Router<Text>) {
   weddings.add_routes(edit router)
