@@ -49,6 +49,8 @@
 - Tokens don't expire, and a token can't revoke itself. A couple who lose all of theirs can't get
   back in.
 - Repeating an `Idempotency-Key` on a request that issued a token gets 409, and not the token again.
+- A wedding's writes are made one at a time, so that a busy one doesn't hold up other weddings. One
+  that has waited 20 s gets 429 `wedding_busy`, and changes nothing.
 - A wedding has at most 2,000 guests, 2,000 parties, 100 dishes, 500 tables, 5,000 rules and 5,000
   tokens. A name takes up to 200 bytes, a guest has up to 20 allergies of 100 bytes, and a request's
   body takes up to 256 KiB.

@@ -18,6 +18,11 @@ fn wrong_role() -> error.Error {
   error.forbidden("This token can't do that.", code: "wrong_role")
 }
 
+pub fn State.wedding_id_of(self, caller: SignedIn<Text>) -> Text {
+  token = @tokens.get(caller.id) else fail revoked()
+  token.wedding_id
+}
+
 // Returns the id of the caller's wedding, and refuses anyone but its couple.
 fn State.admit_couple(self, caller_id: Str) -> Text {
   token = @tokens.get(caller_id) else fail revoked()

@@ -5,8 +5,8 @@ import server/access_test { Customer }
 import server/request_search
 import server/two_worlds
 import server/scenarios {
-  Reply, TestClient, anonymous, as_user, count_writes_containing, power_loss, start, stored_rows,
-  wait,
+  Reply, TestClient, anonymous, as_user, count_writes_containing, power_loss, set_disk_fault, start,
+  stored_rows, wait,
 }
 
 with scenarios
@@ -663,5 +663,19 @@ test "whatever fails, a swap that's retried happens once, and whole" {
     plan = couple.get("/wedding")
     expect plan.json_at("tables.1.guests") == json.encode([ann])
       and plan.text_at("tables.0.guests.1") == di
+  })
+}
+
+test "writes that wait too long for their wedding's turn are refused, and change nothing" {
+  with_server(() => {
+    kim = start_wedding("kim")
+    set_disk_fault(:slow(2s))
+    replies = tasks.map_index(16, i => kim.post("/dishes", named("Dish {i}")))
+    set_disk_fault(:ok)
+
+    added = replies.count(reply => reply.status() == 201)
+    expect 0 < added < 16
+    expect replies.count(reply => is_refused(reply, 429, "wedding_busy")) == 16 - added
+    expect kim.get("/wedding").int_at("menu.size") == added
   })
 }

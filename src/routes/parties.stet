@@ -3,8 +3,8 @@ import json { Json }
 import server/auth
 import server/http { Created, Reply, Request, Response, SignedIn }
 import server/verbs { Verbs }
-import ../state { database }
 import ../wedding { Name }
+import ../writes
 import ./plan { Named }
 
 pub fn add_routes(edit router: http.Router<Text>) {
@@ -24,7 +24,7 @@ data Invited is Json { id: Text, name: Text, guests: List<Place>, token_id: Text
 
 fn invite(caller: SignedIn<Text>, request: Request, new: NewParty) -> Response {
   token = auth.new_token()
-  database.write(request, caller, (state, tx) => {
+  writes.save(caller, request, (state, tx) => {
     id = tx.new_id()
     guests = new.guests.map(name => Place { id: tx.new_id(), name })
     state.change_plan(tx, wedding => {
@@ -42,7 +42,7 @@ fn rename_party(caller: SignedIn<Text>, request: Request, id: Str, new: Named) -
 }
 
 fn remove_party(caller: SignedIn<Text>, request: Request, id: Str) -> Response {
-  database.write(request, caller, (state, tx) => {
+  writes.save(caller, request, (state, tx) => {
     state.remove_party(tx, id)
     http.empty(204)
   })

@@ -2,8 +2,8 @@
 import json { Json }
 import server/http { Created, Reply, Request, Response, SignedIn }
 import ../refusal { Refusal }
-import ../state { database }
 import ../wedding { Allergies, Attendance, Guest, Name, Wedding }
+import ../writes
 
 pub data Named is Json { name: Name }
 
@@ -13,7 +13,7 @@ pub fn change(
   request: Request,
   make_edit: fn(edit Wedding) fails Refusal,
 ) -> Response {
-  database.write(request, caller, (state, tx) => {
+  writes.save(caller, request, (state, tx) => {
     state.change_plan(tx, make_edit)
     http.empty(204)
   })
@@ -27,7 +27,7 @@ pub fn add(
   request: Request,
   make_edit: fn(edit Wedding, Str) fails Refusal,
 ) -> Response {
-  database.write(request, caller, (state, tx) => {
+  writes.save(caller, request, (state, tx) => {
     id = tx.new_id()
     state.change_plan(tx, wedding => make_edit(edit wedding, id))
     Created(Added { id }).respond()

@@ -5,6 +5,7 @@ import server/http { Request, Response, SignedIn }
 import server/verbs { Verbs }
 import ../state { database }
 import ../wedding { Allergies, Answer, Attendance, Invitation }
+import ../writes
 import ./plan { DishView }
 
 pub fn add_routes(edit router: http.Router<Text>) {
@@ -81,7 +82,7 @@ fn NewReply.answers(self) -> Map<Text, Answer> {
 
 fn reply(caller: SignedIn<Text>, request: Request, new: NewReply) -> Response {
   answers = new.answers()
-  database.write(request, caller, (state, tx) => {
+  writes.save(caller, request, (state, tx) => {
     state.reply(tx, answers)
     http.empty(204)
   })

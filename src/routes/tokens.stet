@@ -6,6 +6,7 @@ import server/http { Created, Reply, Request, Response, SignedIn }
 import server/verbs { Verbs }
 import ../state { database, Holder }
 import ../wedding { Name }
+import ../writes
 
 pub fn add_routes(edit router: http.Router<Text>) {
   router.read("GET /tokens", list)
@@ -48,14 +49,14 @@ fn NewToken.holder(self) -> Holder {
 fn issue(caller: SignedIn<Text>, request: Request, new: NewToken) -> Response {
   holder = new.holder()
   token = auth.new_token()
-  database.write(request, caller, (state, tx) => {
+  writes.save(caller, request, (state, tx) => {
     id = state.issue_token(edit tx, holder, new.label, token.hash)
     Created(view(id, holder, new.label)).respond().with_token("token", token)
   })
 }
 
 fn revoke(caller: SignedIn<Text>, request: Request, id: Str) -> Response {
-  database.write(request, caller, (state, tx) => {
+  writes.save(caller, request, (state, tx) => {
     state.revoke_token(tx, id)
     http.empty(204)
   })

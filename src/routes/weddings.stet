@@ -6,6 +6,7 @@ import server/rate
 import server/rules
 import server/verbs { Verbs }
 import ../state { database }
+import ../writes
 import ./plan { Named, PlanView }
 
 pub fn add_routes(edit router: http.Router<Text>) {
@@ -37,7 +38,7 @@ fn rename(caller: SignedIn<Text>, request: Request, new: Named) -> Response {
 }
 
 fn remove(caller: SignedIn<Text>, request: Request) -> Response {
-  database.write(request, caller, (state, tx) => {
+  writes.save(caller, request, (state, tx) => {
     state.remove_wedding(tx)
     http.empty(204)
   })
