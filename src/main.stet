@@ -19,6 +19,7 @@ import ./routes/tokens
 import ./routes/weddings
 import ./state { database, State }
 import ./wedding { Wedding }
+import ./writes
 
 // No other route does these as a side effect, or gets around `Wedding`'s claims by starting afresh.
 claim never uses Wedding.close_meals except [meals.close]
@@ -30,6 +31,8 @@ claim never uses Wedding.new except [State.start_wedding]
 claim before saved_state.Database.write(_, _, _, _) inside slots.run_when_free, weddings.start {
   true
 }
+
+claim never uses saved_state.Database.write except [writes.save, weddings.start]
 
 fn add_routes(edit router: http.Router<Text>) {
   weddings.add_routes(edit router)
