@@ -49,6 +49,8 @@
 - Tokens don't expire, and a token can't revoke itself. A couple who lose all of theirs can't get
   back in.
 - Repeating an `Idempotency-Key` on a request that issued a token gets 409, and not the token again.
+- In a day, a wedding may send 30,000 writes that have an `Idempotency-Key`, and a party's or a
+  caterer's token 2,000 of those. More get 429, but writes without a key still work.
 - A wedding's writes are made one at a time, so that a busy one doesn't hold up other weddings. One
   that has waited 20 s gets 429 `wedding_busy`, and changes nothing.
 - A wedding has at most 2,000 guests, 2,000 parties, 100 dishes, 500 tables, 5,000 rules and 5,000

@@ -18,9 +18,8 @@ fn wrong_role() -> error.Error {
   error.forbidden("This token can't do that.", code: "wrong_role")
 }
 
-pub fn State.wedding_id_of(self, caller: SignedIn<Text>) -> Text {
-  token = @tokens.get(caller.id) else fail revoked()
-  token.wedding_id
+pub fn State.token_of(self, caller: SignedIn<Text>) -> Token {
+  @tokens.get(caller.id) else fail revoked()
 }
 
 // Returns the id of the caller's wedding, and refuses anyone but its couple.

@@ -4,7 +4,19 @@ import server/http { Request, Response, SignedIn }
 import server/rate
 import server/saved_state
 import server/slots
-import ./state { database, State }
+import ./state { database, State, Token }
+
+// The store keeps each idempotency key in memory for a day. A wedding gets more than it takes to
+// fill every quota, and no party or caterer can use them all up.
+const wedding_keys = rate.Rate { name: "wedding_keys", n: 30_000, per: 24h }
+const token_keys = rate.Rate { name: "token_keys", n: 2_000, per: 24h }
+
+fn count_key(token_id: Str, token: Token) {
+  claim if succeeds { rate.enforce(key: token.wedding_id) returned _ }
+
+  if token.holder is not :couple { rate.enforce(token_keys, token_id) }
+  rate.enforce(wedding_keys, token.wedding_id)
+}
 
 // Use this in place of `database.write`. A large wedding is slow to save, so each wedding has just
 // one write in the store's queue, and its others wait here.
@@ -18,7 +30,8 @@ pub inline fn save(
     Request.header returned none or rate.enforce returned _
   }
 
-  wedding_id = database.state().wedding_id_of(caller)
-  slots.run_when_free(wedding_id, () => 1, 20s, () => database.write(request, caller, change))
+  token = database.state().token_of(caller)
+  if request.header("idempotency-key") is not none { count_key(caller.id, token) }
+  slots.run_when_free(token.wedding_id, () => 1, 20s, () => database.write(request, caller, change))
     else fail error.new(429, "This wedding has too many changes waiting.", code: "wedding_busy")
 }
