@@ -262,6 +262,13 @@ test "an allergy can't name a member of the party, and doesn't reveal who else i
   })
 }
 
+test "an allergy that names nobody is accepted, whatever a place is called" {
+  with_server(() => {
+    lees = invite(start_wedding("kim"), "Lees", ["Ann Lee", "Sam, Ann and Jo's son"])
+    expect lees.reply([accepts(lees.guests[0], allergies: ["nuts and eggs"])]).status() == 204
+  })
+}
+
 // ## Seating
 
 fn add_table(couple: TestClient, seats: Int) -> Text {
