@@ -13,3 +13,37 @@ test "a name is spotted whatever its case, punctuation or accents' encoding" {
 test "an allergy that only resembles a name is let through" {
   expect not family().appear_in(each("ginger", "Ginger.", "annatto dye", "vitamin D", "bok choy"))
 }
+
+test "the words that describe a place aren't taken for a name, but the name in it is" {
+  var names = Names()
+  names.add(
+    each(
+      "Mr and Mrs Lee",
+      "Lee, friend of the bride",
+      "Lee's plus one",
+      "Baby Lee",
+      "Guest of Lee",
+      "Lee's child (10)",
+      "Carer for Lee",
+      "Nanny with Lee",
+      "Lee, aunt to the groom",
+    )
+  )
+
+  expect names.appear_in("Lee: nuts")
+  expect not names.appear_in(
+    each(
+      "nuts and eggs",
+      "oil of peppermint",
+      "all the nuts",
+      "carries one EpiPen",
+      "egg plus milk",
+      "baby corn",
+      "this guest is coeliac",
+      "child dose, 10 mg",
+      "watch for sesame",
+      "anything with soy",
+      "allergic to fish",
+    )
+  )
+}
