@@ -33,6 +33,7 @@
   their allergies.
 - A reply is accepted or refused whole. Members, dishes and allergies that it leaves out stay as
   they were, and `"allergies": []` clears them. It may accept before a dish is chosen.
+- Initials, numbers and a few English words such as "and", "of" or "baby" don't count as names.
 - Meals can't be closed while someone who's coming has no dish. For a guest who won't eat, put
   "No meal" on the menu.
 - While meals are closed, all replies and menu edits are refused, and so is removing a guest who's
