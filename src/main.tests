@@ -451,6 +451,29 @@ test "a caterer sees nothing until meals are closed, and then only totals and al
   })
 }
 
+type Slip = renamed_later | other_party | dish_name
+
+test "a caterer isn't shown a name that was given later, is another party's or is in a dish" {
+  slip = each(Slip.all)
+  with_server(() => {
+    kim = start_wedding("kim")
+    cook = signed_in("cook", issue(kim, "caterer"))
+    (smiths, _) = (invite(kim, "Smiths", ["Plus one"]), invite(kim, "Joneses", ["Di Jones"]))
+    guest = smiths.guests[0]
+    (dish_name, allergy) = match slip {
+      :renamed_later => ("Beef", "Tom can't eat nuts")
+      :other_party => ("Beef", "nuts, like Di Jones")
+      :dish_name => ("Vegan plate for Di Jones", "nuts")
+    }
+
+    dish = add_dish(kim, dish_name)
+    expect smiths.reply([accepts(guest, dish, [allergy])]).status() == 204
+    expect kim.patch("/guests/{guest}", named("Tom Brown")).status() == 204
+    _ = kim.post("/meals/close", "")
+    expect not cook.get("/order").contains("Tom") and not cook.get("/order").contains("Di Jones")
+  })
+}
+
 test "an order changes only by reopening meals, and then has a new revision" {
   with_server(() => {
     kim = start_wedding("kim")
