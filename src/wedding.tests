@@ -305,3 +305,49 @@ test "a wedding takes 2,000 parties and 500 tables, and no more" {
   for n in 0..500 { wedding.add_table("{n}", table) }
   expect wedding.add_table("extra", table) fails :over_quota
 }
+
+// ## Names in the order
+
+// Any of these may be given to any guest, and written in any dish or allergy.
+const full_names: List<Text> = ["Ann Smith", "Tom Brown", "Di Jones", "Zoë van Dyke"]
+
+type NameStep =
+  | call(GuestNumber, GuestNumber)  // a guest, and their new name
+  | write_in_allergy(GuestNumber, GuestNumber)
+  | write_in_dish(ZeroOrOne, GuestNumber)
+  | other(Step)
+
+fn take_name_step(edit wedding: Wedding, step: NameStep, new_id: Str) {
+  match step {
+    :call(n, name) => wedding.rename_guest("{n}", full_names[name])
+    :write_in_allergy(n, name) => {
+      allergies: Allergies = ["egg", "nuts ({full_names[name]})"]
+      answer = Answer { is_attending: true, dish_id: "0", allergies }
+      wedding.reply("{n / 2}", Map.of_pairs([("{n}", answer)]))
+    }
+    :write_in_dish(dish, name) => wedding.rename_dish("{dish}", "{full_names[name]}'s plate")
+    :other(other) => take_step(edit wedding, other, new_id)
+  }
+}
+
+// This is a plain search, so that it shares nothing with names.stet.
+fn shows_a_name(wedding: Wedding) -> Bool {
+  order = wedding.order() else return false
+  wedding.guests.any((_, guest) => order.lines.any((_, line) => {
+    line.dish.contains(guest.name)
+      or line.allergies.any(plate => plate.any(allergy => allergy.contains(guest.name)))
+  }))
+}
+
+test "however a name got into a dish or an allergy, meals don't close on it" (
+  steps: List<NameStep>,
+) {
+  var wedding = small_wedding()
+  for at, step in steps {
+    wedding.reopen_meals()
+    take_name_step(edit wedding, step, "{at}") catch _ {}
+    wedding.reopen_meals()
+    wedding.close_meals() catch _ {}
+    expect not shows_a_name(wedding)
+  }
+}
