@@ -9,10 +9,12 @@
   keep-apart rule get the same refusal. But a party can try again while its other members decline,
   which may free a seat, and so get a hint of which it was. Only accepting every such reply, and
   leaving the guest without a table, would hide that, and SPEC.md says to refuse it.
-- **What if someone types a name into an allergy?** Allergies are free text, since no fixed list has
-  them all. One that names a member of the party is refused, unless it's a single word, because
-  Ginger may be allergic to ginger. Other parties' names aren't looked for, since a refusal would
-  give away the guest list. The couple should read allergies and dish names before they close.
+- **Should allergies be picked from a list?** They're free text, since no list has them all, so
+  names can only be spotted, by the rules below. A caterer still sees a name that's an allergy's only
+  word (Ginger may be allergic to ginger), a first name alone in a dish or from another party, a
+  nickname, a misspelling, or a name in a sentence with no spaces, as in Japanese. And Olive's party
+  has to write "olive" and not "olive oil". A list would end both problems, but couldn't hold a rare
+  allergy. As it is, the couple should read allergies and dish names before they close.
 - **Who may start a wedding?** Anyone who can reach the service, ten times an hour from one address.
 
 ## Rules that must always hold
@@ -33,6 +35,11 @@
   their allergies.
 - A reply is accepted or refused whole. Members, dishes and allergies that it leaves out stay as
   they were, and `"allergies": []` clears them. It may accept before a dish is chosen.
+- A reply is refused if an allergy of several words has any name of a member of that party. Other
+  parties' names aren't looked for then, since a refusal would give away the guest list.
+- Meals can't be closed while the order has such an allergy, or while an allergy or a dish in it has
+  two of any guest's names together. The couple can reword it. A name that a guest is given while
+  meals are closed isn't looked for until the next closing.
 - Initials, numbers and a few English words such as "and", "of" or "baby" don't count as names.
 - Meals can't be closed while someone who's coming has no dish. For a guest who won't eat, put
   "No meal" on the menu.

@@ -54,6 +54,7 @@ request is about. A token is shown only once, so issue a spare for the couple.
 | Couple | `POST /swaps` | `first`, `second` | Has two guests trade tables |
 | Couple | `POST /keep-apart` | `first`, `second` | Keeps two guests at different tables |
 | Couple | `DELETE /keep-apart/:id` | | Removes that rule |
+| Couple | `GET /meals/names` | | Lists the `dishes` and `guests` whose names or allergies seem to name a guest, which stops meals from closing |
 | Couple | `POST /meals/close`, `POST /meals/reopen` | | Closes or reopens replies and the menu |
 | Couple | `POST /parties/:id/reply` | as below | Records a reply that came by post or phone |
 | Party | `GET /invitation` | | Shows the menu, and its own members and their answers |

@@ -469,7 +469,20 @@ test "a caterer isn't shown a name that was given later, is another party's or i
     dish = add_dish(kim, dish_name)
     expect smiths.reply([accepts(guest, dish, [allergy])]).status() == 204
     expect kim.patch("/guests/{guest}", named("Tom Brown")).status() == 204
-    _ = kim.post("/meals/close", "")
+    expect is_refused(kim.post("/meals/close", ""), 409, "name_in_order")
+    expect is_refused(cook.get("/order"), 403, "meals_open")
+
+    found = kim.get("/meals/names")
+    expect found.text_at(if slip is :dish_name { "dishes.0" } else { "guests.0" })
+      == if slip is :dish_name { dish } else { guest }
+    expect found.int_at("dishes.size") + found.int_at("guests.size") == 1
+    expect start_wedding("max").get("/meals/names").body == `{"dishes":[],"guests":[]}`
+    expect is_refused(cook.get("/meals/names"), 403, "wrong_role")
+
+    reworded = reply_body([accepts(guest, dish, ["nuts"])])
+    expect kim.post("/parties/{smiths.id}/reply", reworded).status() == 204
+    expect kim.patch("/dishes/{dish}", named("Vegan plate")).status() == 204
+    expect kim.post("/meals/close", "").status() == 204
     expect not cook.get("/order").contains("Tom") and not cook.get("/order").contains("Di Jones")
   })
 }

@@ -47,3 +47,24 @@ test "the words that describe a place aren't taken for a name, but the name in i
     )
   )
 }
+
+fn guest_list() -> FullNames {
+  var names = FullNames()
+  for name in ["Ann Marie Smith", "Jones, Di", "Olive D. Rice", "Ginger", "Plus one"] {
+    names.add(name)
+  }
+
+  names
+}
+
+test "a full name is spotted in either order, with or without its middle" {
+  expect guest_list().appear_in(
+    each("for ann smith", "Ann Marie's pie", "Di Jones: soy", "(Olive D. Rice)", "Rice, Olive")
+  )
+}
+
+test "food that shares a name with a guest isn't taken for a full name" {
+  expect not guest_list().appear_in(
+    each("", "Ginger chicken", "Granny Smith apples", "Olive and rice salad", "Soup plus one side")
+  )
+}

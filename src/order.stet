@@ -3,9 +3,10 @@ part of wedding
 
 // Closing again changes nothing.
 pub fn Wedding.close_meals(edit self) {
-  claim succeeds == every _, guest in @guests {
-    guest.attendance is not :attending or guest.dish_id is not none
-  }
+  claim succeeds
+    == ((every _, guest in @guests {
+      guest.attendance is not :attending or guest.dish_id is not none
+    }) and (old @are_meals_closed or (old self).names_in_order().is_empty()))
 
   claim if succeeds { @are_meals_closed }
   claim if succeeds and not old @are_meals_closed { @order_revision > old @order_revision }
@@ -15,8 +16,35 @@ pub fn Wedding.close_meals(edit self) {
     fail Refusal.dish_missing
   }
 
+  if not @names_in_order().is_empty() { fail Refusal.name_in_order }
   @order_revision += 1
   @are_meals_closed = true
+}
+
+// The ids of the dishes whose names, and the guests whose allergies, seem to name a guest.
+pub data NamesInOrder is Json { dishes: List<Text>, guests: List<Text> }
+
+fn NamesInOrder.is_empty(self) -> Bool { @dishes.is_empty() and @guests.is_empty() }
+
+// A reply's own check isn't enough. Guests may be added or renamed after it, and it can't look for
+// other parties' names without giving them away.
+pub fn Wedding.names_in_order(self) -> NamesInOrder {
+  var everyone = FullNames(), by_party = Map<Text, Names>()
+  for _, guest in @guests {
+    everyone.add(guest.name)
+    by_party.get_or_insert(guest.party_id, Names()).add(guest.name)
+  }
+
+  NamesInOrder {
+    dishes: @dishes.filter((_, name) => everyone.appear_in(name)).keys(),
+    guests: @guests
+      .filter((_, guest) => {
+        guest.attendance is :attending and guest.allergies.any(allergy => {
+          names.either_appears_in(by_party[guest.party_id], everyone, allergy)
+        })
+      })
+      .keys(),
+  }
 }
 
 // This is the only way to change an order. Caterers see nothing until meals are closed again.

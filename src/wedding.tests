@@ -351,3 +351,15 @@ test "however a name got into a dish or an allergy, meals don't close on it" (
     expect not shows_a_name(wedding)
   }
 }
+
+test "meals close on another party's first name, and on what isn't in the order" {
+  var wedding = small_wedding()
+  wedding.rename_guest("2", "Olive Brown")
+  for (id, is_attending, allergy) in [("0", true, "olive oil"), ("1", false, "like Olive Brown")] {
+    allergies: Allergies = [allergy]
+    wedding.reply("0", Map.of_pairs([(copy id, Answer { is_attending, dish_id: "0", allergies })]))
+  }
+
+  wedding.close_meals()
+  expect wedding.are_meals_closed
+}

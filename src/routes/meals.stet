@@ -3,14 +3,20 @@ import json { Json }
 import server/http { Request, Response, SignedIn }
 import server/verbs { Verbs }
 import ../state { database }
-import ../wedding { Allergies, Order }
+import ../wedding { Allergies, NamesInOrder, Order }
 import ./plan { Named }
 
 pub fn add_routes(edit router: http.Router<Text>) {
   router.write("POST /dishes", add_dish)
   router.write("PATCH /dishes/:id", rename_dish)
   router.write("DELETE /dishes/:id", remove_dish)
-  router.write("POST /meals/close", close)
+
+  // These search every allergy for names.
+  router.with(http.Options { cpu: 1s }, group => {
+    group.read("GET /meals/names", show_names)
+    group.write("POST /meals/close", close)
+  })
+
   router.write("POST /meals/reopen", reopen)
   router.read("GET /order", show_order)
 }
@@ -25,6 +31,10 @@ fn rename_dish(caller: SignedIn<Text>, request: Request, id: Str, new: Named) ->
 
 fn remove_dish(caller: SignedIn<Text>, request: Request, id: Str) -> Response {
   plan.change(caller, request, wedding => wedding.remove_dish(id))
+}
+
+fn show_names(caller: SignedIn<Text>, request: Request) -> NamesInOrder {
+  database.read(request, state => state.plan(caller).names_in_order())
 }
 
 fn close(caller: SignedIn<Text>, request: Request) -> Response {
