@@ -128,6 +128,18 @@ pub fn State.reply(edit self, tx: Tx, answers: Map<Text, Answer>) {
   // A party is never told that a table is full, or that there's a keep-apart rule.
   claim before Refusal.to_error(refusal) { refusal is not :table_full | :kept_apart }
 
+  // Nor is it told so in other words: any other refusal follows from its invitation alone.
+  claim before Refusal.to_error(refusal) {
+    (old @tokens).row(tx.user_id) is some(token)
+      and token.holder is :party(party_id)
+      and (old @weddings).row(token.wedding_id) is some(was)
+      and match was.invitation(party_id) {
+        none => refusal is :no_such_party
+        some(invitation) =>
+          refusal == (invitation.refusal(answers) else :ask_the_couple).for_party()
+      }
+  }
+
   // A party's fair reply is accepted, and each of its answers is stored.
   claim if (old @tokens).row(tx.user_id) is some(token)
       and token.holder is :party(party_id)
@@ -192,6 +204,8 @@ pub fn State.issue_token(
   label: Name,
   hash: [u8; 32],
 ) -> Text {
+  claim if succeeds { @tokens.row(result)?.holder == holder }
+
   wedding_id = @admit_couple(tx.user_id)
   if holder is :party(party_id) and not @wedding(wedding_id).parties.has(party_id) {
     fail Refusal.no_such_party.to_error()

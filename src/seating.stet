@@ -71,7 +71,10 @@ spec fn has_rival_at(
 
 // Gives the guest a table, or with none takes theirs away.
 pub fn Wedding.move_guest(edit self, id: Str, table_id: Text?) {
-  claim if succeeds { @guests.get(id) is some(guest) and guest.seat() == table_id }
+  claim if succeeds {
+    @guests.get(id) is some(guest) and guest.seat() == table_id and guest.table_id == table_id
+  }
+
   claim every other, was in old @guests { other == id or @guests.get(other) == was }
 
   // A move is refused only for good reason.

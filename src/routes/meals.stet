@@ -54,6 +54,13 @@ fn show_order(caller: SignedIn<Text>, request: Request) -> OrderView {
 
 // privacy.stet proves what this can't depend on, so put anything new here and not in the handler.
 pub fn view(order: Order) -> OrderView {
+  // Every total and every plate is passed on as it is.
+  claim result.dishes.size == order.lines.size and every i, entry in order.lines.entry_list() {
+    result.dishes[i].dish == entry.value.dish
+      and result.dishes[i].total == entry.value.total
+      and result.dishes[i].allergies == entry.value.allergies
+  }
+
   OrderView {
     revision: order.revision,
     dishes: order.lines.map((_, line) => LineView {
