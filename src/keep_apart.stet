@@ -45,3 +45,21 @@ pub fn Wedding.remove_rule(edit self, id: Str) {
   if not @keep_apart.has(id) { fail Refusal.no_such_rule }
   @keep_apart.retain((other, _) => other != id)
 }
+
+// Returns whether this has every rule that `was` did, or else differs only by one removed rule.
+pub fn Wedding.keeps_rules_of(self, was: Wedding) -> Bool {
+  // A new field won't compile until it's listed here.
+  Wedding { name, parties, guests, dishes, tables, keep_apart, are_meals_closed, order_revision } =
+    self
+  lost = was.keep_apart.count((id, pair) => keep_apart.get(id) != pair)
+  lost == 0
+    or (lost == 1
+      and keep_apart.size == was.keep_apart.size - 1
+      and name == was.name
+      and parties == was.parties
+      and guests == was.guests
+      and dishes == was.dishes
+      and tables == was.tables
+      and are_meals_closed == was.are_meals_closed
+      and order_revision == was.order_revision)
+}

@@ -52,6 +52,16 @@ pub State is saved_state.Stored {
     )
     proved require kept_own_wedding
 
+    // `Wedding`'s claims cover only its methods. This also stops code that replaces a whole plan.
+    tx.guard_rule(
+      "no other edit erases a keep-apart rule",
+      weddings.all_changes(before.weddings, (_, old_wedding, new_wedding) => {
+        was = old_wedding else return true
+        now = new_wedding else return true
+        now.keeps_rules_of(was)
+      }),
+    )
+
     // A wedding's first token is made along with the wedding, when nobody is signed in.
     only_own_tokens = tokens.all_old_rows(
       before.tokens,

@@ -71,7 +71,28 @@ test "a party can't slip any other edit in with its own reply" {
       5 => wedding.rename("Ann and Kim")
       else => wedding.reply("joneses", accepting("di"))
     }
-  }) == ["kim couple"]
+  }) == if extra == 2 { [] } else { ["kim couple"] }  // Nobody may remove a rule on the side.
+}
+
+test "a party can't remove a keep-apart rule" {
+  expect allowed_in_plan(wedding => wedding.remove_rule("feud")) == ["kim couple"]
+}
+
+test "even the couple can't lose a keep-apart rule along with another edit" {
+  expect allowed(state => state.weddings.put("kim", Wedding("kim"))) == []
+
+  extra = each(0..6)
+  expect allowed_in_plan(wedding => {
+    wedding.remove_rule("feud")
+    match extra {
+      0 => wedding.rename_guest("ann", "Annie")
+      1 => wedding.change_table("top", none, 3)
+      2 => wedding.add_rule("feud", Pair { first: "di", second: "ann" })
+      3 => wedding.add_dish("pie", "Pie")
+      4 => wedding.rename_party("smiths", "Smythes")
+      else => wedding.rename("Ann and Kim")
+    }
+  }) == []
 }
 
 test "only the couple issues or revokes a token" {
