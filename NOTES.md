@@ -16,6 +16,11 @@
   has to write "olive" and not "olive oil". A list would end both problems, but couldn't hold a rare
   allergy. As it is, the couple should read allergies and dish names before they close.
 - **Who may start a wedding?** Anyone who can reach the service, ten times an hour from one address.
+  Each may hold about 6 MB and never expires, so a patient stranger can fill the server's memory, and
+  other couples' additions then get 507. A sign-up key from the operator would stop that.
+- **Should revoking a couple's token also revoke those that it issued?** It doesn't, or dismissing a
+  planner would cancel every invitation that they sent. So a planner can keep a spare, and the couple
+  should look through `GET /tokens` afterward.
 
 ## Rules that must always hold
 1. A party never accepts for more people than it has named places, and answers only for its own.
@@ -54,6 +59,7 @@
 - A swap with a guest who has no table gives them the other's seat.
 - A party is invited with at least one place, and removing it revokes its tokens. Names needn't be
   unique.
+- What's removed, even a whole wedding, may stay in the data folder's files for up to a day.
 - Tokens don't expire, and a token can't revoke itself. A couple who lose all of theirs can't get
   back in.
 - Repeating an `Idempotency-Key` on a request that issued a token gets 409, and not the token again.

@@ -10,6 +10,8 @@ party, and caterers see only the final meal totals and allergies.
 
 It listens on `HOST`:`PORT` (127.0.0.1:8080), and saves each change in the folder `DATA` (data/)
 before it responds. Tokens travel in a header, so put it behind TLS if others are to reach it.
+Behind a proxy, set `STET_BEHIND_PROXY=https`, or all couples share one address's ten new weddings an
+hour.
 
 This takes a wedding from its first invitation to its order, with curl and jq:
 
@@ -84,7 +86,9 @@ Replies and seating:
 - An edit to a plan that's refused changes nothing.
 
 The order:
-- Only `POST /meals/close` closes meals, and only `POST /meals/reopen` opens them again.
+- Only closing closes meals, and only reopening opens them. Each is called by just one handler.
+- Open meals can be closed exactly when everyone who's coming has a dish and no name is spotted in
+  the order.
 - There's no order until meals are closed. It then has only dishes, their exact totals and the
   allergies of those who chose them. Everyone who's coming is counted, and each who has allergies
   gets exactly one plate, with all of them.
@@ -100,7 +104,7 @@ Who sees what:
   party's own name, members and answers. So does the response to a party's reply, with one
   exception: when a member who had declined accepts, it may be `ask_the_couple` (see NOTES.md).
 - Once a wedding has started, only its couple issues or revokes its tokens. Removing a party or a
-  wedding removes all of its tokens.
+  wedding removes all of its tokens. A token that's issued is stored with the role that it was given.
 
 ### Where the proofs stop
 
@@ -108,24 +112,29 @@ Who sees what:
   panics or of how long one takes.
 - They begin after a request has been read, and end before its response is written as JSON. The
   proofs of what an order or an invitation depends on, in src/privacy.stet, cover the record that's
-  sent. That it copies each total and answer faithfully is only tested.
+  sent. That an invitation's record copies each answer faithfully is only tested.
 - An allergy and a dish's name are free text, so no proof keeps a guest's name out of them.
 - The rules about edits cover each method of `Wedding`, including any that's added later. They
-  wouldn't stop a new route from overwriting a plan with a whole other one.
+  wouldn't stop a plain function in its module from editing a plan, or a new route from overwriting
+  one.
 
-Who may change a plan or a token is also checked at run time, before each change is saved.
+Two things are checked at run time, before each change is saved: who may change a plan or a token,
+and that a keep-apart rule goes only in a change that does nothing else to the plan.
 
 ## What's only tested
 
-- Finding a token by its hash, passing a request's fields to the right edit, and turning results
-  into JSON.
+- Finding a token by its hash, passing a request to the right handler and its fields to the right
+  edit, and turning results into JSON.
 - That the other fair edits are accepted, such as a removal or a table's new size, and that they
   leave other dishes, tables and parties alone. Adding and removing each kind of thing, replies,
   seating, resizing and closing are compared with a plain model.
-- Spotting a name typed into an allergy, which is a best effort (see NOTES.md).
+- Spotting a name in an allergy or a dish, which is a best effort (see NOTES.md).
 - That no other response tells a party about seating or rules, or a caterer about names. The server
   is run with and without a secret, and what they're sent is compared byte for byte.
 - Races, crashes, disk faults, and every route as every kind of caller, all in simulation.
+- That one wedding can't crowd out the rest. The compiler checks that a signed-in route calls
+  `database.write` only through `writes.save`. That its turns and its quota of idempotency keys are
+  enough is tested by test/busy_wedding.py and slow/many_keys.py.
 - Size. test/large_wedding.py runs the built server with 2,000 guests, and slow/full_wedding.sh fills
   the quotas for tables, parties and rules too. A wedding is saved whole at each change, so a write
-  to that largest one took up to about 160 ms.
+  to that largest one took up to about 160 ms. Closing it took up to 450 ms with the worst allergies.

@@ -1,6 +1,6 @@
 // A desk for wedding invitations, meals and seating. wedding.stet has the plan and its rules,
-// state.stet stores it, and routes/ has the HTTP API. privacy.stet proves what parties and caterers
-// can't learn. NOTES.md lists what must always hold.
+// state.stet stores it, writes.stet shares the store among weddings, and routes/ has the HTTP API.
+// privacy.stet proves what parties and caterers can't learn. NOTES.md lists what must always hold.
 
 import cores
 import settings
