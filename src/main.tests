@@ -269,6 +269,29 @@ test "an allergy that names nobody is accepted, whatever a place is called" {
   })
 }
 
+test "an allergy that shares a word with the guest's name is stored as written" {
+  (name, allergy) = each(
+    ("Ann White", "egg white"),
+    ("Tom Brown", "brown shrimp"),
+    ("May Lee", "anything that may contain nuts"),
+  )
+
+  is_by_post = each(false, true)
+  with_server(() => {
+    kim = start_wedding("kim")
+    party = invite(kim, "Party", [name])
+    answers = [accepts(party.guests[0], add_dish(kim, "Trout"), [allergy])]
+    reply = if is_by_post {
+      kim.post("/parties/{party.id}/reply", reply_body(answers))
+    } else {
+      party.reply(answers)
+    }
+
+    expect reply.status() == 204
+    expect party.client.get("/invitation").json_at("guests.0.allergies") == json.encode([allergy])
+  })
+}
+
 // ## Seating
 
 fn add_table(couple: TestClient, seats: Int) -> Text {
