@@ -38,17 +38,13 @@ fn with_answers(guests: Map<Text, Guest>, answers: Map<Text, Answer>) -> Map<Tex
   answered
 }
 
-// Says that nothing is wrong with a reply, unless it's where its guests would sit.
+// Says that nothing is wrong with a reply, unless it's where its guests would sit. It reads no name
+// and no allergy, so neither can be a reason to refuse one.
 pub spec fn is_valid_reply(wedding: Wedding, party_id: Str, answers: Map<Text, Answer>) -> Bool {
-  wedding.invitation(party_id) is some(invitation)
-    and not wedding.are_meals_closed
-    and every id, answer in answers {
-      wedding.guests.get(id)?.party_id == party_id
-        and (if answer.dish_id is some(dish_id) { wedding.dishes.has(dish_id) })
-        and (if answer.allergies is some(listed) {
-          every allergy in listed { not invitation.names().appear_in(allergy) }
-        })
-    }
+  wedding.parties.has(party_id) and not wedding.are_meals_closed and every id, answer in answers {
+    wedding.guests.get(id)?.party_id == party_id
+      and (if answer.dish_id is some(dish_id) { wedding.dishes.has(dish_id) })
+  }
 }
 
 // The table where the guest would sit, given their part of a reply.
