@@ -33,6 +33,7 @@
 7. Only the couple sees or changes their plan. A party sees just its own invitation, and learns
    nothing of seating or rules but that it must ask the couple.
 8. Only a reply changes a guest's answer, and no edit drops or reseats a guest whom it isn't about.
+9. No reply is refused, and no allergy is altered or dropped, because of anyone's name.
 
 ## Other rules
 - A guest who hasn't replied yet can be seated and takes up a seat, but isn't in the order.
@@ -40,11 +41,10 @@
   their allergies.
 - A reply is accepted or refused whole. Members, dishes and allergies that it leaves out stay as
   they were, and `"allergies": []` clears them. It may accept before a dish is chosen.
-- A reply is refused if an allergy of several words has any name of a member of that party. Other
-  parties' names aren't looked for then, since a refusal would give away the guest list.
-- Meals can't be closed while the order has such an allergy, or while an allergy or a dish in it has
-  two of any guest's names together. The couple can reword it. A name that a guest is given while
-  meals are closed isn't looked for until the next closing.
+- Meals can't be closed while an allergy of several words has any name of a member of that party, or
+  while an allergy or a dish in the order has two of any guest's names together. The couple can
+  reword it. A name that a guest is given while meals are closed isn't looked for until the next
+  closing.
 - Initials, numbers and a few English words such as "and", "of" or "baby" don't count as names.
 - Meals can't be closed while someone who's coming has no dish. For a guest who won't eat, put
   "No meal" on the menu.

@@ -73,8 +73,8 @@ Replies and seating:
 - A reply is accepted only for the party's own named places, and never makes a new one. A party's
   token changes nothing but its members' answers, and a caterer's changes nothing in the plan.
 - While meals are open, a party's reply for its own members, with dishes from the menu, is accepted
-  and stored, unless a name is spotted in an allergy, or a guest who had declined returns to a table
-  that's full or has someone they're kept from.
+  and stored as written, whatever its allergies say and whatever anyone is called. The one exception
+  is when a guest who had declined returns to a table that's full or has someone they're kept from.
 - Two guests who must be kept apart never sit at one table, and no table has more guests than seats.
 - No edit to a plan erases or alters a keep-apart rule, except removing that rule.
 - A new rule for two different guests is accepted, unless they sit together, they have one already

@@ -62,23 +62,14 @@ pub spec fn members_of(guests: Map<Text, Guest>, party_id: Str) -> [Member] {
   })
 }
 
-fn Invitation.names(self) -> Names {
-  var names = Names()
-  for member in @members { names.add(member.name) }
-  names
-}
-
 // Returns why a reply is refused, if it's for anything but the seating. It's given only what the
 // party may see, so its answer can't tell them anything more.
 pub fn Invitation.refusal(self, answers: Map<Text, Answer>) -> Refusal? {
   if @are_meals_closed { return :meals_closed }
-  (ids, names) = (Set.of(@members.map(member => copy member.id)), @names())
+  ids = Set.of(@members.map(member => copy member.id))
   for id, answer in answers {
     if not ids.has(id) { return :not_in_party }
     if answer.dish_id is some(dish_id) and not @dishes.has(dish_id) { return :not_on_menu }
-    if answer.allergies is some(listed) and listed.any(allergy => names.appear_in(allergy)) {
-      return :name_in_allergy
-    }
   }
 
   none

@@ -248,16 +248,12 @@ test "a party can't accept for more than its named places, or see or answer for 
   })
 }
 
-test "an allergy can't name a member of the party, and doesn't reveal who else is invited" {
+test "an allergy may name anyone, and doesn't reveal who else is invited" {
   with_server(() => {
     kim = start_wedding("kim")
     (smiths, _) = (invite(kim, "Smiths", ["Ann", "Bob"]), invite(kim, "Joneses", ["Brazil"]))
     ann = smiths.guests[0]
-    expect is_refused(
-      smiths.reply([accepts(ann, allergies: ["egg", "nuts, like Bob"])]),
-      422,
-      "name_in_allergy",
-    )
+    expect smiths.reply([accepts(ann, allergies: ["egg", "nuts, like Bob"])]).status() == 204
     expect smiths.reply([accepts(ann, allergies: ["Brazil nuts"])]).status() == 204
   })
 }

@@ -26,8 +26,6 @@ pub data NamesInOrder is Json { dishes: List<Text>, guests: List<Text> }
 
 fn NamesInOrder.is_empty(self) -> Bool { @dishes.is_empty() and @guests.is_empty() }
 
-// A reply's own check isn't enough. Guests may be added or renamed after it, and it can't look for
-// other parties' names without giving them away.
 pub fn Wedding.names_in_order(self) -> NamesInOrder {
   var everyone = FullNames(), by_party = Map<Text, Names>()
   for _, guest in @guests {

@@ -10,7 +10,6 @@ pub table Refusal | status: u16 | message: Literal {
   same_guest      | 422         | "That takes two different guests."
   not_in_party    | 422         | "A party can answer only for its own named places."
   not_on_menu     | 422         | "That dish isn't on the menu."
-  name_in_allergy | 422         | "Caterers read allergies, so leave out names. One word is always accepted."
   dish_is_chosen  | 409         | "A guest has chosen that dish."
   guest_declined  | 409         | "That guest has declined."
   table_full      | 409         | "A table would have more guests than seats."
