@@ -506,6 +506,23 @@ test "a caterer isn't shown a name that was given later, is another party's or i
   })
 }
 
+fn close_allowing(couple: TestClient, texts: List<Text>) -> Reply {
+  couple.post("/meals/close", json.object().put("allow", texts).finish())
+}
+
+test "a dish that shares a guest's name can be allowed, and is held even if neither is wanted" {
+  with_server(() => {
+    kim = start_wedding("kim")
+    _ = (add_dish(kim, "Trout"), add_dish(kim, "Rosemary lamb"))
+    lambs = invite(kim, "Lambs", ["Rosemary Lamb"])
+    expect lambs.reply([declines(lambs.guests[0])]).status() == 204
+    expect is_refused(kim.post("/meals/close", ""), 409, "name_in_order")
+    expect close_allowing(kim, ["Rosemary lamb"]).status() == 204
+    expect kim.get("/order").json_at("dishes.1")
+      == `{"dish":"Rosemary lamb","total":0,"allergies":[]}`
+  })
+}
+
 test "an order changes only by reopening meals, and then has a new revision" {
   with_server(() => {
     kim = start_wedding("kim")
