@@ -8,6 +8,7 @@ import server/scenarios {
   Reply, TestClient, anonymous, as_user, count_writes_containing, power_loss, set_disk_fault, start,
   stored_rows, wait,
 }
+import ./wedding { Allergy }
 
 with scenarios
 
@@ -520,6 +521,21 @@ test "a dish that shares a guest's name can be allowed, and is held even if neit
     expect close_allowing(kim, ["Rosemary lamb"]).status() == 204
     expect kim.get("/order").json_at("dishes.1")
       == `{"dish":"Rosemary lamb","total":0,"allergies":[]}`
+  })
+}
+
+test "whatever a guest is called, the couple can allow it as a dish and an allergy" (
+  text: Allergy,
+) {
+  with_server(() => {
+    kim = start_wedding("kim")
+    (cook, party) = (signed_in("cook", issue(kim, "caterer")), invite(kim, "Party", [text]))
+    expect party.reply([accepts(party.guests[0], add_dish(kim, text), [text])]).status() == 204
+    expect close_allowing(kim, [text]).status() == 204
+
+    order = cook.get("/order")
+    expect order.text_at("dishes.0.dish") == text
+      and order.text_at("dishes.0.allergies.0.0") == text
   })
 }
 
