@@ -27,7 +27,8 @@
 2. Two guests who must be kept apart never sit at the same table.
 3. A keep-apart rule lasts until the couple removes that very rule. No other edit erases it.
 4. No table has more guests than seats.
-5. A caterer sees nothing until meals are closed, and then only totals and allergies, with no names.
+5. A caterer sees nothing until meals are closed, and then only totals and allergies, with no names
+   except in a text that the couple allowed in the request that closed them.
 6. The order has a meal for everyone who's coming, with every allergy, and doesn't change while
    meals are closed. Only closing closes them, and only reopening opens them.
 7. Only the couple sees or changes their plan. A party sees just its own invitation, and learns
@@ -43,8 +44,8 @@
   they were, and `"allergies": []` clears them. It may accept before a dish is chosen.
 - Meals can't be closed while an allergy of several words has any name of a member of that party, or
   while an allergy or a dish in the order has two of any guest's names together. The couple can
-  reword it. A name that a guest is given while meals are closed isn't looked for until the next
-  closing.
+  reword or allow it. A name that a guest is given while meals are closed isn't looked for until the
+  next closing.
 - Initials, numbers and a few English words such as "and", "of" or "baby" don't count as names.
 - Meals can't be closed while someone who's coming has no dish. For a guest who won't eat, put
   "No meal" on the menu.

@@ -56,8 +56,9 @@ request is about. A token is shown only once, so issue a spare for the couple.
 | Couple | `POST /swaps` | `first`, `second` | Has two guests trade tables |
 | Couple | `POST /keep-apart` | `first`, `second` | Keeps two guests at different tables |
 | Couple | `DELETE /keep-apart/:id` | | Removes that rule |
-| Couple | `GET /meals/names` | | Lists the `dishes` and `guests` whose names or allergies seem to name a guest, which stops meals from closing |
-| Couple | `POST /meals/close`, `POST /meals/reopen` | | Closes or reopens replies and the menu |
+| Couple | `GET /meals/names` | | Lists the held `texts`, and the `dishes` and `guests` that have one |
+| Couple | `POST /meals/close` | `allow?` (texts), or no body | Closes replies and the menu, if every held text is allowed |
+| Couple | `POST /meals/reopen` | | Reopens them |
 | Couple | `POST /parties/:id/reply` | as below | Records a reply that came by post or phone |
 | Party | `GET /invitation` | | Shows the menu, and its own members and their answers |
 | Party | `POST /invitation/reply` | `guests`, each with `id`, `attending`, `dish?`, `allergies?` | Replies for some or all of its members |
@@ -87,8 +88,8 @@ Replies and seating:
 
 The order:
 - Only closing closes meals, and only reopening opens them. Each is called by just one handler.
-- Open meals can be closed exactly when everyone who's coming has a dish and no name is spotted in
-  the order.
+- Open meals can be closed exactly when everyone who's coming has a dish and every held text is
+  allowed.
 - There's no order until meals are closed. It then has only dishes, their exact totals and the
   allergies of those who chose them. Everyone who's coming is counted, and each who has allergies
   gets exactly one plate, with all of them.

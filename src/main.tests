@@ -471,6 +471,11 @@ test "a caterer sees nothing until meals are closed, and then only totals and al
   })
 }
 
+// The body of GET /meals/names.
+fn held_report(dishes: List<Text>, guests: List<Text>, texts: List<Text>) -> Text {
+  json.object().put("dishes", dishes).put("guests", guests).put("texts", texts).finish()
+}
+
 type Slip = renamed_later | other_party | dish_name
 
 test "a caterer isn't shown a name that was given later, is another party's or is in a dish" {
@@ -496,7 +501,7 @@ test "a caterer isn't shown a name that was given later, is another party's or i
     expect found.text_at(if slip is :dish_name { "dishes.0" } else { "guests.0" })
       == if slip is :dish_name { dish } else { guest }
     expect found.int_at("dishes.size") + found.int_at("guests.size") == 1
-    expect start_wedding("max").get("/meals/names").body == `{"dishes":[],"guests":[]}`
+    expect start_wedding("max").get("/meals/names").body == held_report([], [], [])
     expect is_refused(cook.get("/meals/names"), 403, "wrong_role")
 
     reworded = reply_body([accepts(guest, dish, ["nuts"])])
@@ -509,6 +514,54 @@ test "a caterer isn't shown a name that was given later, is another party's or i
 
 fn close_allowing(couple: TestClient, texts: List<Text>) -> Reply {
   couple.post("/meals/close", json.object().put("allow", texts).finish())
+}
+
+test "a held allergy reaches the caterer if it's allowed exactly, and for that closing only" {
+  with_server(() => {
+    kim = start_wedding("kim")
+    (cook, trout) = (signed_in("cook", issue(kim, "caterer")), add_dish(kim, "Trout"))
+    whites = invite(kim, "Whites", ["Ann White"])
+    expect whites.reply([accepts(whites.guests[0], trout, ["egg white"])]).status() == 204
+    refused = kim.post("/meals/close", "")
+    expect is_refused(refused, 409, "name_in_order") and refused.contains("Reword or allow")
+    expect kim.get("/meals/names").body == held_report([], whites.guests, ["egg white"])
+    expect close_allowing(kim, ["egg white"]).status() == 204
+    expect cook.get("/order").body
+      == `{"revision":1,"dishes":[{"dish":"Trout","total":1,"allergies":[["egg white"]]}]}`
+
+    expect kim.post("/meals/reopen", "").status() == 204
+    for body in ["", `{}`, `{"allow":[]}`, `{"allow":["Egg white"]}`, `{"allow":["egg white "]}`] {
+      expect is_refused(kim.post("/meals/close", body), 409, "name_in_order")
+    }
+
+    expect close_allowing(kim, ["soy", "egg white"]).status() == 204
+    expect cook.get("/order").int_at("revision") == 2
+    expect kim.post("/meals/close", "").status() == 204
+    expect cook.get("/order").int_at("revision") == 2
+  })
+}
+
+test "allowing a text takes the couple, a well-formed body and a dish for everyone" {
+  with_server(() => {
+    kim = start_wedding("kim")
+    (cook, trout) = (signed_in("cook", issue(kim, "caterer")), add_dish(kim, "Trout"))
+    whites = invite(kim, "Whites", ["Ann White"])
+    expect whites.reply([accepts(whites.guests[0], allergies: ["egg white"])]).status() == 204
+    expect is_refused(kim.post("/meals/close", ""), 409, "dish_missing")
+    expect is_refused(close_allowing(kim, ["egg white"]), 409, "dish_missing")
+    for body in [`{"allow":"egg white"}`, `{"allow":[1]}`, `{"alow":[]}`, `["egg white"]`, `{`] {
+      expect kim.post("/meals/close", body).status() == 400
+    }
+
+    for outsider in [whites.client, cook] {
+      expect is_refused(close_allowing(outsider, ["egg white"]), 403, "wrong_role")
+      expect is_refused(outsider.get("/meals/names"), 403, "wrong_role")
+    }
+
+    // Other entries are ignored, even repeats and those that couldn't be a dish or an allergy.
+    expect whites.reply([accepts(whites.guests[0], trout)]).status() == 204
+    expect close_allowing(kim, ["", "x".repeat(201), "egg white", "egg white"]).status() == 204
+  })
 }
 
 test "a dish that shares a guest's name can be allowed, and is held even if neither is wanted" {

@@ -1,12 +1,12 @@
 // Closing meal selection, and the order that caterers then see.
 part of wedding
 
-// Closing again changes nothing.
-pub fn Wedding.close_meals(edit self) {
+// `allowed` has the texts that the couple says name nobody. Closing again changes nothing.
+pub fn Wedding.close_meals(edit self, allowed: Set<Text>) {
   claim succeeds
     == ((every _, guest in @guests {
       guest.attendance is not :attending or guest.dish_id is not none
-    }) and (old @are_meals_closed or (old self).names_in_order().is_empty()))
+    }) and (old @are_meals_closed or allowed.has_all((old self).held_texts())))
 
   claim if succeeds { @are_meals_closed }
   claim if succeeds and not old @are_meals_closed { @order_revision > old @order_revision }
@@ -16,32 +16,47 @@ pub fn Wedding.close_meals(edit self) {
     fail Refusal.dish_missing
   }
 
-  if not @names_in_order().is_empty() { fail Refusal.name_in_order }
+  if not allowed.has_all(@held_texts()) { fail Refusal.name_in_order }
   @order_revision += 1
   @are_meals_closed = true
 }
 
-// The ids of the dishes whose names, and the guests whose allergies, seem to name a guest.
-pub data NamesInOrder is Json { dishes: List<Text>, guests: List<Text> }
-
-fn NamesInOrder.is_empty(self) -> Bool { @dishes.is_empty() and @guests.is_empty() }
-
-pub fn Wedding.names_in_order(self) -> NamesInOrder {
+// The dishes' names and the allergies that meals can't close on, unless the couple allows them.
+fn Wedding.held_texts(self) -> Set<Text> {
   var everyone = FullNames(), by_party = Map<Text, Names>()
   for _, guest in @guests {
     everyone.add(guest.name)
     by_party.get_or_insert(guest.party_id, Names()).add(guest.name)
   }
 
+  var held = Set<Text>()
+  for _, name in @dishes {
+    if everyone.appear_in(name) { held.add(name) }
+  }
+
+  for _, guest in @guests {
+    if guest.attendance is not :attending { continue }
+    for allergy in guest.allergies {
+      if names.either_appears_in(by_party[guest.party_id], everyone, allergy) { held.add(allergy) }
+    }
+  }
+
+  held
+}
+
+// The held texts, and the ids of the dishes and the guests that have one.
+pub data NamesInOrder is Json { dishes: List<Text>, guests: List<Text>, texts: List<Text> }
+
+pub fn Wedding.names_in_order(self) -> NamesInOrder {
+  held = @held_texts()
   NamesInOrder {
-    dishes: @dishes.filter((_, name) => everyone.appear_in(name)).keys(),
+    dishes: @dishes.filter((_, name) => held.has(name)).keys(),
     guests: @guests
       .filter((_, guest) => {
-        guest.attendance is :attending and guest.allergies.any(allergy => {
-          names.either_appears_in(by_party[guest.party_id], everyone, allergy)
-        })
+        guest.attendance is :attending and guest.allergies.any(allergy => held.has(allergy))
       })
       .keys(),
+    texts: held.keys().sorted(),
   }
 }
 

@@ -17,7 +17,7 @@ pub table Refusal | status: u16 | message: Literal {
   rule_exists     | 409         | "Those two are already kept apart."
   guest_has_rule  | 409         | "Remove the guest's keep-apart rules first."
   dish_missing    | 409         | "A guest who's coming hasn't chosen a dish."
-  name_in_order   | 409         | "Caterers would see a guest's name. GET /meals/names says where."
+  name_in_order   | 409         | "Caterers may see a name. Reword or allow the texts in GET /meals/names."
   meals_closed    | 409         | "Meals are closed. Only the couple can reopen them."
   meals_open      | 403         | "There's no order until the couple closes meals."
   ask_the_couple  | 409         | "The seating has changed since you declined. Please ask the couple."

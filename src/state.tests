@@ -54,7 +54,7 @@ test "only the couple changes their plan, but for a party's own replies" {
   expect allowed_in_plan(wedding => wedding.reply("joneses", accepting("di"))) == ["kim couple"]
   expect allowed_in_plan(wedding => wedding.add_guest("bob", "smiths", "Bob")) == ["kim couple"]
   expect allowed_in_plan(wedding => wedding.rename_guest("ann", "Bob")) == ["kim couple"]
-  expect allowed_in_plan(wedding => wedding.close_meals()) == ["kim couple"]
+  expect allowed_in_plan(wedding => wedding.close_meals(Set())) == ["kim couple"]
   expect allowed(state => state.weddings.remove("kim")) == ["kim couple"]
 }
 

@@ -204,7 +204,7 @@ fn take_step(edit wedding: Wedding, step: Step, new_id: Str) {
     }
     :resize_table(table, seats) => wedding.change_table("{table}", none, seats)
     :remove_table(table) => wedding.remove_table("{table}")
-    :close => wedding.close_meals()
+    :close => wedding.close_meals(Set())
     :reopen => wedding.reopen_meals()
   }
 }
@@ -347,7 +347,7 @@ test "however a name got into a dish or an allergy, meals don't close on it" (
     wedding.reopen_meals()
     take_name_step(edit wedding, step, "{at}") catch _ {}
     wedding.reopen_meals()
-    wedding.close_meals() catch _ {}
+    wedding.close_meals(Set()) catch _ {}
     expect not shows_a_name(wedding)
   }
 }
@@ -360,6 +360,6 @@ test "meals close on another party's first name, and on what isn't in the order"
     wedding.reply("0", Map.of_pairs([(copy id, Answer { is_attending, dish_id: "0", allergies })]))
   }
 
-  wedding.close_meals()
+  wedding.close_meals(Set())
   expect wedding.are_meals_closed
 }

@@ -73,7 +73,7 @@ try:
             call(party["token"], "POST", "/invitation/reply", {"guests": some})
 
     call(couple, "POST", "/swaps", {"first": guests[0], "second": guests[TABLES]})
-    assert call(couple, "GET", "/meals/names") == {"dishes": [], "guests": []}
+    assert call(couple, "GET", "/meals/names") == {"dishes": [], "guests": [], "texts": []}
     call(couple, "POST", "/meals/close")
     plan = call(couple, "GET", "/wedding")
 

@@ -37,8 +37,16 @@ fn show_names(caller: SignedIn<Text>, request: Request) -> NamesInOrder {
   database.read(request, state => state.plan(caller).names_in_order())
 }
 
-fn close(caller: SignedIn<Text>, request: Request) -> Response {
-  plan.change(caller, request, wedding => wedding.close_meals())
+data Closing is Json { allow: List<Text> = [] }
+
+fn close(
+  caller: SignedIn<Text>,
+  request: Request,
+  body: http.Body,
+  closing: http.Later<Closing>,
+) -> Response {
+  allowed = if body.bytes.is_empty() { Set<Text>() } else { Set.of(closing.read().allow) }
+  plan.change(caller, request, wedding => wedding.close_meals(allowed))
 }
 
 fn reopen(caller: SignedIn<Text>, request: Request) -> Response {
