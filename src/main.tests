@@ -512,6 +512,30 @@ test "a caterer isn't shown a name that was given later, is another party's or i
   })
 }
 
+test "a first name alone is held, as a whole allergy, from another party or in a dish" {
+  with_server(() => {
+    kim = start_wedding("kim")
+    cook = signed_in("cook", issue(kim, "caterer"))
+    (trout, vegan) = (add_dish(kim, "Trout"), add_dish(kim, "Vegan plate for Di"))
+    smiths = invite(kim, "Smiths", ["Ann Smith", "Bob Smith"])
+    _ = invite(kim, "Joneses", ["Di Jones"])
+    (ann, bob) = (smiths.guests[0], smiths.guests[1])
+    answers = [accepts(ann, trout, ["Ann", "nuts"]), accepts(bob, trout, ["gluten, same as Di"])]
+    expect smiths.reply(answers).status() == 204
+    expect is_refused(kim.post("/meals/close", ""), 409, "name_in_order")
+    expect kim.get("/meals/names").body
+      == held_report([vegan], [ann, bob], ["Ann", "Vegan plate for Di", "gluten, same as Di"])
+    expect is_refused(close_allowing(kim, ["Ann"]), 409, "name_in_order")
+    expect is_refused(cook.get("/order"), 403, "meals_open")
+
+    reworded = [accepts(ann, allergies: ["nuts"]), accepts(bob, allergies: ["gluten"])]
+    expect kim.post("/parties/{smiths.id}/reply", reply_body(reworded)).status() == 204
+    expect kim.patch("/dishes/{vegan}", named("Vegan plate")).status() == 204
+    expect kim.get("/meals/names").body == held_report([], [], [])
+    expect kim.post("/meals/close", "").status() == 204
+  })
+}
+
 fn close_allowing(couple: TestClient, texts: List<Text>) -> Reply {
   couple.post("/meals/close", json.object().put("allow", texts).finish())
 }
