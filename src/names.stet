@@ -20,6 +20,11 @@ fn name_words(name: Str) -> List<Text> {
   })
 }
 
+// Says that a word of the text is a word of the name.
+pub spec fn mentions(text: Str, name: Str) -> Bool {
+  any word in words(text) { name_words(name).has(word) }
+}
+
 pub type Names { words: Set<Text> = Set() }
 
 pub fn Names.new() -> Names { Names {} }

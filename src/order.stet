@@ -1,12 +1,26 @@
 // Closing meal selection, and the order that caterers then see.
 part of wedding
 
+spec fn names_a_guest(text: Str, guests: Map<Text, Guest>) -> Bool {
+  any _, guest in guests { names.mentions(text, guest.name) }
+}
+
 // `allowed` has the texts that the couple says name nobody. Closing again changes nothing.
 pub fn Wedding.close_meals(edit self, allowed: Set<Text>) {
   claim succeeds
     == ((every _, guest in @guests {
       guest.attendance is not :attending or guest.dish_id is not none
     }) and (old @are_meals_closed or allowed.has_all((old self).held_texts())))
+
+  // The order has no word of any guest's name, except in a text that this very call allowed.
+  claim if succeeds and not old @are_meals_closed and @order() is some(order) {
+    every _, line in order.lines {
+      (allowed.has(line.dish) or not names_a_guest(line.dish, @guests))
+        and every plate in line.allergies {
+          every allergy in plate { allowed.has(allergy) or not names_a_guest(allergy, @guests) }
+        }
+    }
+  }
 
   claim if succeeds { @are_meals_closed }
   claim if succeeds and not old @are_meals_closed { @order_revision > old @order_revision }

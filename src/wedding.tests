@@ -363,3 +363,85 @@ test "meals close on another party's first name, and on what isn't in the order"
   wedding.close_meals(Set())
   expect wedding.are_meals_closed
 }
+
+// ## Held texts
+
+// Names, dishes and allergies are all made of these, so they often share a word.
+table Word | written: Str | as_name: Text? {
+  ann      | "Ann"        | "ann"
+  loud_ann | "ANN"        | "ann"
+  white    | "white"      | "white"
+  zoe      | "Zoë"        | "zoe"
+  zoe_too  | "Zoe\u{308}" | "zoe"
+  annatto  | "annatto"    | "annatto"
+  elan     | "Élan"       | "elan"
+  initial  | "D"          | none
+  number   | "10"         | none
+  common   | "One"        | none
+}
+
+type Gap = space | comma | apostrophe
+data Phrase { first: Word, gap: Gap, second: Word? }
+
+fn Phrase.text(self) -> Text {
+  second = @second else return copy @first.written
+  gap = match @gap {
+    :space => " "
+    :comma => ", "
+    :apostrophe => "’"
+  }
+
+  "{@first.written}{gap}{second.written}"
+}
+
+fn Phrase.names(self) -> List<Text> {
+  [@first, @second else @first].filter_map(word => word.as_name)
+}
+
+data Place { name: Phrase, is_coming: Bool?, allergies: [Phrase; 2] }
+
+test "just the texts that share a word with a guest are held, and each has to be allowed" (
+  places: [Place; 3],
+  dishes: [Phrase; 2],
+) {
+  var wedding = small_wedding()
+  for n, dish in dishes { wedding.rename_dish("{n}", dish.text()) }
+  for n, place in places {
+    if place.is_coming is some(is_attending) {
+      allergies: Allergies = place.allergies.map(allergy => allergy.text())
+      answer = Answer { is_attending, dish_id: "0", allergies }
+      wedding.reply("{n / 2}", Map.of_pairs([("{n}", answer)]))
+    }
+
+    wedding.rename_guest("{n}", place.name.text())
+  }
+
+  // This is worked out from the table, so that it shares nothing with names.stet.
+  taken = places.flat_map(place => place.name.names())
+  var expected = NamesInOrder { dishes: [], guests: [], texts: [] }
+  for n, dish in dishes {
+    if dish.names().any(name => taken.has(name)) {
+      expected.dishes.push("{n}")
+      expected.texts.push_unique(dish.text())
+    }
+  }
+
+  for n, place in places {
+    for allergy in place.allergies {
+      if place.is_coming == true and allergy.names().any(name => taken.has(name)) {
+        expected.guests.push_unique("{n}")
+        expected.texts.push_unique(allergy.text())
+      }
+    }
+  }
+
+  expected.texts.sort_by(text => copy text.bytes)
+  expect wedding.names_in_order() == expected
+  for left_out in expected.texts {
+    others = Set.of(expected.texts.filter(text => text != left_out))
+    expect wedding.close_meals(others) fails :name_in_order
+  }
+
+  wedding.close_meals(Set.of(expected.texts))
+  expect wedding.are_meals_closed
+}
