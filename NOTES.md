@@ -9,12 +9,6 @@
   keep-apart rule get the same refusal. But a party can try again while its other members decline,
   which may free a seat, and so get a hint of which it was. Only accepting every such reply, and
   leaving the guest without a table, would hide that, and SPEC.md says to refuse it.
-- **Should allergies be picked from a list?** They're free text, since no list has them all, so
-  names can only be spotted, by the rules below. A caterer still sees a name that's an allergy's only
-  word (Ginger may be allergic to ginger), a first name alone in a dish or from another party, a
-  nickname, a misspelling, or a name in a sentence with no spaces, as in Japanese. And Olive's party
-  has to write "olive" and not "olive oil". A list would end both problems, but couldn't hold a rare
-  allergy. As it is, the couple should read allergies and dish names before they close.
 - **Who may start a wedding?** Anyone who can reach the service, ten times an hour from one address.
   Each may hold about 6 MB and never expires, so a patient stranger can fill the server's memory, and
   other couples' additions then get 507. A sign-up key from the operator would stop that.
@@ -27,14 +21,16 @@
 2. Two guests who must be kept apart never sit at the same table.
 3. A keep-apart rule lasts until the couple removes that very rule. No other edit erases it.
 4. No table has more guests than seats.
-5. A caterer sees nothing until meals are closed, and then only totals and allergies, with no names
-   except in a text that the couple allowed in the request that closed them.
+5. A caterer sees nothing until meals are closed, and then only totals and allergies. When meals
+   close, no word of a guest's name is in the order, except in a text that the couple allowed in
+   that very request.
 6. The order has a meal for everyone who's coming, with every allergy, and doesn't change while
    meals are closed. Only closing closes them, and only reopening opens them.
 7. Only the couple sees or changes their plan. A party sees just its own invitation, and learns
    nothing of seating or rules but that it must ask the couple.
 8. Only a reply changes a guest's answer, and no edit drops or reseats a guest whom it isn't about.
 9. No reply is refused, and no allergy is altered or dropped, because of anyone's name.
+10. Only the couple learns what's held. A party learns nothing of who else is invited.
 
 ## Other rules
 - A guest who hasn't replied yet can be seated and takes up a seat, but isn't in the order.
@@ -42,11 +38,12 @@
   their allergies.
 - A reply is accepted or refused whole. Members, dishes and allergies that it leaves out stay as
   they were, and `"allergies": []` clears them. It may accept before a dish is chosen.
-- Meals can't be closed while an allergy of several words has any name of a member of that party, or
-  while an allergy or a dish in the order has two of any guest's names together. The couple can
-  reword or allow it. A name that a guest is given while meals are closed isn't looked for until the
-  next closing.
-- Initials, numbers and a few English words such as "and", "of" or "baby" don't count as names.
+- Allergies are free text. Words are split at spaces, punctuation and symbols, and compared without
+  regard to case. Accents count. The common words that aren't names are: and, for, of, the, to,
+  with, plus, one, baby, child and guest.
+- `GET /meals/names` lists what's held now, even if meals are closed and it was allowed.
+- Closing meals that are already closed changes nothing, whatever is held. A missing dish is
+  reported before a held text. A body with any field but `allow` gets 400.
 - Meals can't be closed while someone who's coming has no dish. For a guest who won't eat, put
   "No meal" on the menu.
 - While meals are closed, all replies and menu edits are refused, and so is removing a guest who's

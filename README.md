@@ -68,6 +68,28 @@ Adding something gets 201 and its `id`, and any other write gets 204. A refusal 
 looks like `{"error": "kept_apart", "message": "…"}`. src/refusal.stet lists the plan's refusals. To
 retry a write safely, send an `Idempotency-Key` header. NOTES.md has the finer rules and the quotas.
 
+## Names in the order
+
+Caterers read dishes' names and allergies, and no program can tell a name from a food. So a reply is
+never refused for its words, and the couple decides when they close meals.
+
+A dish's name, or an allergy of a guest who's coming, is **held** if any word of it is a word of any
+guest's name, in any party, coming or not. Initials, numbers and a few common words such as "and" or
+"plus" don't count. `GET /meals/names` lists each held text once, sorted by its bytes. Closing gets
+409 `name_in_order` until the couple has reworded each one, or allows it, byte for byte:
+
+```sh
+call $couple GET /meals/names
+# {"dishes":[],"guests":["…"],"texts":["egg white"]}, since Ann White is invited
+call $couple POST /meals/close '{"allow": ["egg white"]}'
+```
+
+An allowed text reaches the caterer as written. `allow` counts for that one request, so send it again
+after reopening. Its other entries are ignored.
+
+**Nicknames, misspellings, text without spaces and a name that's given after closing aren't caught,**
+so the couple should still read the allergies and the menu.
+
 ## What's proved
 
 Replies and seating:
@@ -90,6 +112,9 @@ The order:
 - Only closing closes meals, and only reopening opens them. Each is called by just one handler.
 - Open meals can be closed exactly when everyone who's coming has a dish and every held text is
   allowed.
+- The held texts are exactly the dishes' names, and the allergies of those who are coming, that share
+  a word with a guest's name. When meals close, the order has no such text unless that closing
+  allowed it. What counts as a word is only tested.
 - There's no order until meals are closed. It then has only dishes, their exact totals and the
   allergies of those who chose them. Everyone who's coming is counted, and each who has allergies
   gets exactly one plate, with all of them.
@@ -114,7 +139,8 @@ Who sees what:
 - They begin after a request has been read, and end before its response is written as JSON. The
   proofs of what an order or an invitation depends on, in src/privacy.stet, cover the record that's
   sent. That an invitation's record copies each answer faithfully is only tested.
-- An allergy and a dish's name are free text, so no proof keeps a guest's name out of them.
+- They know a name only by its words on the guest list when meals close. An order that an earlier
+  version closed is kept as it is.
 - The rules about edits cover each method of `Wedding`, including any that's added later. They
   wouldn't stop a plain function in its module from editing a plan, or a new route from overwriting
   one.
@@ -129,9 +155,11 @@ and that a keep-apart rule goes only in a change that does nothing else to the p
 - That the other fair edits are accepted, such as a removal or a table's new size, and that they
   leave other dishes, tables and parties alone. Adding and removing each kind of thing, replies,
   seating, resizing and closing are compared with a plain model.
-- Spotting a name in an allergy or a dish, which is a best effort (see NOTES.md).
-- That no other response tells a party about seating or rules, or a caterer about names. The server
-  is run with and without a secret, and what they're sent is compared byte for byte.
+- How a text is split into words, which of them count as names, and the ids and the sorting in
+  `GET /meals/names`. They're compared with a plain model.
+- That no other response tells a party about seating or rules, a caterer about names, or either of
+  them what's held. The server is run with and without a secret, and what they're sent is compared
+  byte for byte.
 - Races, crashes, disk faults, and every route as every kind of caller, all in simulation.
 - That one wedding can't crowd out the rest. The compiler checks that a signed-in route calls
   `database.write` only through `writes.save`. That its turns and its quota of idempotency keys are

@@ -536,6 +536,40 @@ test "a first name alone is held, as a whole allergy, from another party or in a
   })
 }
 
+test "a held text is listed once, and only while someone who has it is coming" {
+  with_server(() => {
+    kim = start_wedding("kim")
+    trout = add_dish(kim, "Trout")
+    (roys, foxes) = (invite(kim, "Roys", ["Ginger Roy"]), invite(kim, "Foxes", ["Al Fox"]))
+    for party in [roys, foxes] {
+      expect party.reply([accepts(party.guests[0], trout, ["ginger"])]).status() == 204
+    }
+
+    expect kim.get("/meals/names").body == held_report([], roys.guests + foxes.guests, ["ginger"])
+    for party in [roys, foxes] {
+      expect party.reply([declines(party.guests[0])]).status() == 204
+    }
+
+    expect kim.get("/meals/names").body == held_report([], [], [])
+  })
+}
+
+test "an initial or a common word isn't held, but a name that's given later is" {
+  with_server(() => {
+    kim = start_wedding("kim")
+    (trout, smiths) = (add_dish(kim, "Trout"), invite(kim, "Smiths", ["Ann D. Smith", "Plus one"]))
+    (ann, tom) = (smiths.guests[0], smiths.guests[1])
+    answers = [
+      accepts(ann, trout, ["vitamin D"]),
+      accepts(tom, trout, ["carries one EpiPen", "Tom can't eat nuts"]),
+    ]
+    expect smiths.reply(answers).status() == 204
+    expect kim.get("/meals/names").body == held_report([], [], [])
+    expect kim.patch("/guests/{tom}", named("Tom")).status() == 204
+    expect kim.get("/meals/names").body == held_report([], [tom], ["Tom can't eat nuts"])
+  })
+}
+
 fn close_allowing(couple: TestClient, texts: List<Text>) -> Reply {
   couple.post("/meals/close", json.object().put("allow", texts).finish())
 }
@@ -696,7 +730,7 @@ fn set_up_customer(name: Str) -> Customer {
     couple.post("/swaps", pair(senior, junior)),
     party.reply([accepts(senior, dish, ["{name}berries"]), declines(cousin)]),
     couple.post("/parties/{party.id}/reply", reply_body([accepts(junior, dish)])),
-    couple.post("/meals/close", ""),
+    close_allowing(couple, ["{name} pie", "{name} soup"]),
     caterer.get("/order"),
     couple.post("/meals/reopen", ""),
   ] {
@@ -736,6 +770,20 @@ test "neither a caterer nor another party can tell that a party has replied" {
       outsiders: [cook, joneses.client, anonymous()],
       () => smiths.reply([accepts(ann, beef, ["nuts"])]),
     )
+  })
+}
+
+test "neither a party nor a caterer can tell that another guest's name holds an allergy" {
+  two_worlds.run(with_server, worlds => {
+    Feud { couple, smiths, ann, di, .. } = set_up_feud()
+    (cook, beef) = (signed_in("cook", issue(couple, "caterer")), add_dish(couple, "Beef"))
+    _ = worlds.secretly(
+      owner: couple,
+      outsiders: [smiths.client, cook],
+      () => couple.patch("/guests/{di}", named("Di Brazil")),
+    )
+    expect smiths.reply([accepts(ann, beef, ["Brazil nuts"])]).status() == 204
+    for outsider in [smiths.client, cook] { expect close_allowing(outsider, []).status() == 403 }
   })
 }
 

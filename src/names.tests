@@ -10,8 +10,12 @@ test "a name is spotted whatever its case, punctuation or accents' encoding" {
   )
 }
 
+test "a text of one word is no exception" {
+  expect family().appear_in(each("ginger", "Ginger.", "Ann"))
+}
+
 test "an allergy that only resembles a name is let through" {
-  expect not family().appear_in(each("ginger", "Ginger.", "annatto dye", "vitamin D", "bok choy"))
+  expect not family().appear_in(each("", "annatto dye", "vitamin D", "bok choy"))
 }
 
 test "the words that describe a place aren't taken for a name, but the name in it is" {
@@ -48,8 +52,8 @@ test "the words that describe a place aren't taken for a name, but the name in i
   )
 }
 
-fn guest_list() -> FullNames {
-  var names = FullNames()
+fn guest_list() -> Names {
+  var names = Names()
   for name in ["Ann Marie Smith", "Jones, Di", "Olive D. Rice", "Ginger", "Plus one"] {
     names.add(name)
   }
@@ -63,8 +67,8 @@ test "a full name is spotted in either order, with or without its middle" {
   )
 }
 
-test "food that shares a name with a guest isn't taken for a full name" {
-  expect not guest_list().appear_in(
-    each("", "Ginger chicken", "Granny Smith apples", "Olive and rice salad", "Soup plus one side")
-  )
+test "food that shares a word with a name is spotted too, unless it's a common word" {
+  expect guest_list()
+    .appear_in(each("Ginger chicken", "Granny Smith apples", "Olive and rice salad"))
+  expect not guest_list().appear_in("Soup plus one side")
 }

@@ -1,6 +1,13 @@
 // Closing meal selection, and the order that caterers then see.
 part of wedding
 
+// Says that the text is a dish's name, or an allergy of a guest who's coming.
+spec fn is_for_caterers(text: Str, wedding: Wedding) -> Bool {
+  (any _, name in wedding.dishes { name == text }) or any _, guest in wedding.guests {
+    guest.attendance is :attending and any allergy in guest.allergies { allergy == text }
+  }
+}
+
 spec fn names_a_guest(text: Str, guests: Map<Text, Guest>) -> Bool {
   any _, guest in guests { names.mentions(text, guest.name) }
 }
@@ -37,31 +44,68 @@ pub fn Wedding.close_meals(edit self, allowed: Set<Text>) {
 
 // The dishes' names and the allergies that meals can't close on, unless the couple allows them.
 fn Wedding.held_texts(self) -> Set<Text> {
-  var everyone = FullNames(), by_party = Map<Text, Names>()
-  for _, guest in @guests {
-    everyone.add(guest.name)
-    by_party.get_or_insert(guest.party_id, Names()).add(guest.name)
+  claim every text: Text {
+    result.has(text) == (is_for_caterers(text, self) and names_a_guest(text, @guests))
   }
 
+  (everyone, texts) = (@guest_names(), @texts_for_caterers())
   var held = Set<Text>()
-  for _, name in @dishes {
-    if everyone.appear_in(name) { held.add(name) }
-  }
-
-  for _, guest in @guests {
-    if guest.attendance is not :attending { continue }
-    for allergy in guest.allergies {
-      if names.either_appears_in(by_party[guest.party_id], everyone, allergy) { held.add(allergy) }
+  for text in texts {
+    invariant every done: Text {
+      held.has(done) == (texts.has(done) and not _rest.has(done) and names_a_guest(done, @guests))
     }
+
+    prove everyone.appear_in(text) == names_a_guest(text, @guests)
+    if everyone.appear_in(text) { held.add(text) }
   }
 
   held
+}
+
+fn Wedding.guest_names(self) -> Names {
+  claim every text: Text { result.appear_in(text) == names_a_guest(text, @guests) }
+
+  var everyone = Names()
+  for _, guest in @guests {
+    invariant every text: Text {
+      everyone.appear_in(text)
+        == any id, done in @guests { not _rest.has(id) and names.mentions(text, done.name) }
+    }
+
+    everyone.add(guest.name)
+  }
+
+  everyone
+}
+
+fn Wedding.texts_for_caterers(self) -> Set<Text> {
+  claim every text: Text { result.has(text) == is_for_caterers(text, self) }
+
+  var texts = Set<Text>()
+  for _, name in @dishes { texts.add(name) }
+  for _, guest in @guests {
+    invariant every text in texts { is_for_caterers(text, self) }
+    invariant every _, name in @dishes { texts.has(name) }
+    invariant every id, done in @guests {
+      if not _rest.has(id) and done.attendance is :attending {
+        every allergy in done.allergies { texts.has(allergy) }
+      }
+    }
+
+    if guest.attendance is :attending { texts.extend(guest.allergies) }
+  }
+
+  texts
 }
 
 // The held texts, and the ids of the dishes and the guests that have one.
 pub data NamesInOrder is Json { dishes: List<Text>, guests: List<Text>, texts: List<Text> }
 
 pub fn Wedding.names_in_order(self) -> NamesInOrder {
+  claim every text: Text {
+    result.texts.has(text) == (is_for_caterers(text, self) and names_a_guest(text, @guests))
+  }
+
   held = @held_texts()
   NamesInOrder {
     dishes: @dishes.filter((_, name) => held.has(name)).keys(),

@@ -6,7 +6,7 @@ import json { Json }
 import unicode
 import server/store
 import ./lemmas/allergy_order
-import ./names { FullNames, Names }
+import ./names { Names }
 import ./refusal { Refusal }
 
 // Quotas, so that one couple can't fill the server.

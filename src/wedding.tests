@@ -352,7 +352,7 @@ test "however a name got into a dish or an allergy, meals don't close on it" (
   }
 }
 
-test "meals close on another party's first name, and on what isn't in the order" {
+test "another party's first name is held, but not in an allergy that isn't in the order" {
   var wedding = small_wedding()
   wedding.rename_guest("2", "Olive Brown")
   for (id, is_attending, allergy) in [("0", true, "olive oil"), ("1", false, "like Olive Brown")] {
@@ -360,7 +360,8 @@ test "meals close on another party's first name, and on what isn't in the order"
     wedding.reply("0", Map.of_pairs([(copy id, Answer { is_attending, dish_id: "0", allergies })]))
   }
 
-  wedding.close_meals(Set())
+  expect wedding.close_meals(Set()) fails :name_in_order
+  wedding.close_meals(Set.of(["olive oil"]))
   expect wedding.are_meals_closed
 }
 
