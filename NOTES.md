@@ -5,16 +5,6 @@
   the plan remembers their table, and they return to it if they accept after all. That reply is
   refused if someone they must be kept from sits there now, or if the table has filled up. The
   party is only told to ask the couple, who can then move someone or clear that guest's table.
-- **Is it all right that a party can guess why it must ask the couple?** A full table and a
-  keep-apart rule get the same refusal. But a party can try again while its other members decline,
-  which may free a seat, and so get a hint of which it was. Only accepting every such reply, and
-  leaving the guest without a table, would hide that, and SPEC.md says to refuse it.
-- **Who may start a wedding?** Anyone who can reach the service, ten times an hour from one address.
-  Each may hold about 6 MB and never expires, so a patient stranger can fill the server's memory, and
-  other couples' additions then get 507. A sign-up key from the operator would stop that.
-- **Should revoking a couple's token also revoke those that it issued?** It doesn't, or dismissing a
-  planner would cancel every invitation that they sent. So a planner can keep a spare, and the couple
-  should look through `GET /tokens` afterward.
 
 ## Rules that must always hold
 1. A party never accepts for more people than it has named places, and answers only for its own.
@@ -36,6 +26,8 @@
 - A guest who hasn't replied yet can be seated and takes up a seat, but isn't in the order.
 - A guest who has declined can't be moved to a table or swapped. They lose their dish, and keep
   their allergies.
+- A full table and a keep-apart rule both get `ask_the_couple`. A party may still get a hint of which
+  it was, by trying again while its other members decline.
 - A reply is accepted or refused whole. Members, dishes and allergies that it leaves out stay as
   they were, and `"allergies": []` clears them. It may accept before a dish is chosen.
 - Allergies are free text. Words are split at spaces, punctuation and symbols, and compared without
@@ -58,8 +50,11 @@
 - A party is invited with at least one place, and removing it revokes its tokens. Names needn't be
   unique.
 - What's removed, even a whole wedding, may stay in the data folder's files for up to a day.
-- Tokens don't expire, and a token can't revoke itself. A couple who lose all of theirs can't get
-  back in.
+- Anyone who can reach the service may start a wedding, ten times an hour from one address. Weddings
+  don't expire.
+- Tokens don't expire, and a token can't revoke itself. Revoking one revokes only that one, and not
+  those that it issued.
+- Lost tokens aren't recovered, so a couple who lose all of theirs can't get back in.
 - Repeating an `Idempotency-Key` on a request that issued a token gets 409, and not the token again.
 - In a day, a wedding may send 30,000 writes that have an `Idempotency-Key`, and a party's or a
   caterer's token 2,000 of those. More get 429, but writes without a key still work.
