@@ -62,4 +62,5 @@
   that has waited 20 s gets 429 `wedding_busy`, and changes nothing.
 - A wedding has at most 2,000 guests, 2,000 parties, 100 dishes, 500 tables, 5,000 rules and 5,000
   tokens. A name takes up to 200 bytes, a guest has up to 20 allergies of 100 bytes, and a request's
-  body takes up to 256 KiB.
+  body takes up to 256 KiB. The body of `POST /meals/close` may take 8 MiB, which is twice the most
+  text that can be held.

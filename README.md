@@ -166,4 +166,5 @@ and that a keep-apart rule goes only in a change that does nothing else to the p
   enough is tested by test/busy_wedding.py and slow/many_keys.py.
 - Size. test/large_wedding.py runs the built server with 2,000 guests, and slow/full_wedding.sh fills
   the quotas for tables, parties and rules too. A wedding is saved whole at each change, so a write
-  to that largest one took up to about 160 ms. Closing it took up to 450 ms with the worst allergies.
+  to that largest one took up to about 160 ms. Closing it took up to about 350 ms with every allergy
+  held.

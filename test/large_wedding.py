@@ -48,7 +48,7 @@ server = start()
 try:
     couple = call(None, "POST", "/weddings", {"name": longest("Wedding")})["token"]
     cook = call(couple, "POST", "/tokens", {"role": "caterer", "label": "Cook"})["token"]
-    dishes = [call(couple, "POST", "/dishes", {"name": longest(f"Dish{n}")})["id"] for n in range(DISHES)]
+    dishes = [call(couple, "POST", "/dishes", {"name": longest(f"Dish {n} ")})["id"] for n in range(DISHES)]
     call(couple, "POST", "/dishes", {"name": "One more"}, refusal="over_quota")
     table = {"name": longest("Table"), "seats": SEATED // TABLES}
     tables = [call(couple, "POST", "/tables", table)["id"] for _ in range(TABLES)]
@@ -62,9 +62,9 @@ try:
         pair = {"first": guests[n % GUESTS], "second": guests[(n + 1 + n // GUESTS) % GUESTS]}
         call(couple, "POST", "/keep-apart", pair)
 
-    allergies = [longest(f"allergy {n} ", 100) for n in range(20)]
+    allergies = [[longest(f"allergy {n} {i} ", 100) for i in range(20)] for n in range(GUESTS)]
     answers = {
-        guest: {"id": guest, "attending": True, "dish": dishes[n % DISHES], "allergies": allergies}
+        guest: {"id": guest, "attending": True, "dish": dishes[n % DISHES], "allergies": allergies[n]}
         for n, guest in enumerate(guests)
     }
     for party in parties:
@@ -83,8 +83,19 @@ try:
     assert call(couple, "GET", "/wedding") == plan
     assert len(call(parties[0]["token"], "GET", "/invitation")["guests"]) == GUESTS // PARTIES
     assert len(call(couple, "GET", "/tokens")["tokens"]) == PARTIES + 2
-    for line in call(cook, "GET", "/order")["dishes"]:
-        assert line["total"] == GUESTS // DISHES and line["allergies"] == [allergies] * line["total"]
+    order = call(cook, "GET", "/order")["dishes"]
+    for n, line in enumerate(order):
+        assert line["total"] == GUESTS // DISHES and line["allergies"] == sorted(allergies[n::DISHES])
+
+    # One new name holds every dish and allergy, and one request can allow them all.
+    call(couple, "POST", "/meals/reopen")
+    call(couple, "PATCH", f"/guests/{guests[0]}", {"name": "Dish Allergy"})
+    texts = sorted([line["dish"] for line in order] + [text for plate in allergies for text in plate])
+    assert call(couple, "GET", "/meals/names") == {"dishes": dishes, "guests": guests, "texts": texts}
+    call(couple, "POST", "/meals/close", {"allow": texts[:-1]}, refusal="name_in_order")
+    call(couple, "POST", "/meals/close", {"allow": texts})
+    assert call(cook, "GET", "/order") == {"revision": 2, "dishes": order}
+
     call(couple, "PUT", f"/guests/{guests[0]}/seat", {"table": tables[1]}, refusal="kept_apart")
     call(couple, "DELETE", f"/parties/{parties[0]['id']}", refusal="guest_has_rule")
     call(couple, "DELETE", f"/tables/{tables[0]}")

@@ -4,6 +4,7 @@ import server/http { Request, Response, SignedIn }
 import server/verbs { Verbs }
 import ../state { database }
 import ../wedding { Allergies, NamesInOrder, Order }
+import ../writes
 import ./plan { Named }
 
 pub fn add_routes(edit router: http.Router<Text>) {
@@ -14,7 +15,10 @@ pub fn add_routes(edit router: http.Router<Text>) {
   // These search every allergy for names.
   router.with(http.Options { cpu: 1s }, group => {
     group.read("GET /meals/names", show_names)
-    group.write("POST /meals/close", close)
+
+    // The quotas let 4 MB of texts be held. This has room to allow them all, and for JSON's
+    // escapes.
+    group.with(http.Options { max_body: 8 << 20 }, large => large.write("POST /meals/close", close))
   })
 
   router.write("POST /meals/reopen", reopen)
@@ -45,8 +49,12 @@ fn close(
   body: http.Body,
   closing: http.Later<Closing>,
 ) -> Response {
-  allowed = if body.bytes.is_empty() { Set<Text>() } else { Set.of(closing.read().allow) }
-  plan.change(caller, request, wedding => wedding.close_meals(allowed))
+  writes.save(caller, request, (state, tx) => {
+    // A parsed list can be many times its body's size, so it isn't read until the wedding's turn.
+    allowed = if body.bytes.is_empty() { Set<Text>() } else { Set.of(closing.read().allow) }
+    state.change_plan(tx, wedding => wedding.close_meals(allowed))
+    http.empty(204)
+  })
 }
 
 fn reopen(caller: SignedIn<Text>, request: Request) -> Response {
