@@ -711,6 +711,26 @@ test "a reply that races the closing is either in the order or refused" {
   })
 }
 
+test "a name that races the closing isn't let through by another text's being allowed" {
+  with_server(() => {
+    kim = start_wedding("kim")
+    (trout, whites) = (add_dish(kim, "Trout"), invite(kim, "Whites", ["Ann White", "Bob White"]))
+    (ann, bob) = (whites.guests[0], whites.guests[1])
+    expect whites.reply([accepts(ann, trout, ["egg white"])]).status() == 204
+    (replied, closing) = simulate(
+      only: [],
+      () => tasks.all(
+        () => whites.reply([accepts(bob, trout, ["same as Ann"])]),
+        () => close_allowing(kim, ["egg white"]),
+      ),
+    )
+
+    expect (replied.status() == 204 and is_refused(closing, 409, "name_in_order"))
+      or (closing.status() == 204 and is_refused(replied, 409, "meals_closed"))
+    expect not kim.get("/order").contains("Ann")
+  })
+}
+
 // ## Every route, and every failure
 
 // Makes one wedding, and passes through the states that random requests would seldom reach.
