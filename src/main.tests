@@ -733,11 +733,12 @@ test "a name that races the closing isn't let through by another text's being al
 
 // ## Every route, and every failure
 
-// Makes one wedding, and passes through the states that random requests would seldom reach.
+// Makes one wedding, and passes through the states that random requests would seldom reach. No
+// text is held, so those requests can close meals again.
 fn set_up_customer(name: Str) -> Customer {
   couple = start_wedding(name)
   caterer = signed_in("{name}-cook", issue(couple, "caterer"))
-  (dish, _) = (add_dish(couple, "{name} pie"), add_dish(couple, "{name} soup"))
+  (dish, _) = (add_dish(couple, "{name}pie"), add_dish(couple, "{name}soup"))
   party = invite(couple, "{name}-family", ["{name} senior", "{name} junior", "{name} cousin"])
   [senior, junior, cousin] = party.guests else panic("three were invited")
   (first, second) = (add_table(couple, 2), add_table(couple, 1))
@@ -750,7 +751,7 @@ fn set_up_customer(name: Str) -> Customer {
     couple.post("/swaps", pair(senior, junior)),
     party.reply([accepts(senior, dish, ["{name}berries"]), declines(cousin)]),
     couple.post("/parties/{party.id}/reply", reply_body([accepts(junior, dish)])),
-    close_allowing(couple, ["{name} pie", "{name} soup"]),
+    couple.post("/meals/close", ""),
     caterer.get("/order"),
     couple.post("/meals/reopen", ""),
   ] {
@@ -772,9 +773,19 @@ fn set_up_customer(name: Str) -> Customer {
   }
 }
 
+// This gives GET /meals/names something to show, and closing something to allow.
+fn set_up_with_held_dish(name: Str) -> Customer {
+  customer = set_up_customer(name)
+  couple = customer.people[0]
+  _ = add_dish(couple, "Plate for {name}")
+  expect close_allowing(couple, ["Plate for {name}"]).status() == 204
+  expect couple.post("/meals/reopen", "").status() == 204
+  customer
+}
+
 test "each route keeps weddings and roles apart" {
   set_time_limit(5m)
-  access_test.run(with_server, set_up_customer)
+  access_test.run(with_server, set_up_with_held_dish)
 }
 
 test "no sequence of requests breaks a rule or gets a 500" (seed: request_search.Seed) {
