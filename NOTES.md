@@ -1,10 +1,7 @@
 # Notes
 
 ## Open questions
-- **How can a changed reply seat a pair together?** A guest who declines gives up their seat, but
-  the plan remembers their table, and they return to it if they accept after all. That reply is
-  refused if someone they must be kept from sits there now, or if the table has filled up. The
-  party is only told to ask the couple, who can then move someone or clear that guest's table.
+None.
 
 ## Rules that must always hold
 1. A party never accepts for more people than it has named places, and answers only for its own.
@@ -21,8 +18,17 @@
 8. Only a reply changes a guest's answer, and no edit drops or reseats a guest whom it isn't about.
 9. No reply is refused, and no allergy is altered or dropped, because of anyone's name.
 10. Only the couple learns what's held. A party learns nothing of who else is invited.
+11. A suggestion's moves, sent to an unchanged wedding, are always accepted. They never move a seated
+    guest or split a group.
+12. A group is left out only if no table that it may use would fit it once those moves are made.
+13. A list of moves is made whole or not at all, changes only the listed guests' tables, and never
+    overfills a table or seats a kept-apart pair together.
 
 ## Other rules
+- A guest who declines gives up their seat, but the plan remembers their table, and they return to
+  it if they accept after all. That reply is refused if someone they must be kept from sits there
+  now, or if the table has filled up. The party is only told to ask the couple, who can then move
+  someone or clear that guest's table.
 - A guest who hasn't replied yet can be seated and takes up a seat, but isn't in the order.
 - A guest who has declined can't be moved to a table or swapped. They lose their dish, and keep
   their allergies.
@@ -47,6 +53,11 @@
 - A dish can't be removed while someone has chosen it. Renaming it keeps their choice.
 - Removing a table leaves its guests without one. A table can't shrink below those who sit there.
 - A swap with a guest who has no table gives them the other's seat.
+- In a suggestion, a seated guest who hasn't replied takes a seat, blocks a rival and can be joined,
+  even without `awaited`. A guest who has declined is never joined.
+- `POST /seating/suggest` needs a body, if only `{}`. A list that's `null` counts as missing.
+- `POST /seating/moves` takes no field but `moves`, so a suggestion's `left_out` gets 400. A `from`
+  that's no table's id gets `seating_changed`, and a move to the guest's own table is accepted.
 - A party is invited with at least one place, and removing it revokes its tokens. Names needn't be
   unique.
 - What's removed, even a whole wedding, may stay in the data folder's files for up to a day.
@@ -62,5 +73,5 @@
   that has waited 20 s gets 429 `wedding_busy`, and changes nothing.
 - A wedding has at most 2,000 guests, 2,000 parties, 100 dishes, 500 tables, 5,000 rules and 5,000
   tokens. A name takes up to 200 bytes, a guest has up to 20 allergies of 100 bytes, and a request's
-  body takes up to 256 KiB. The body of `POST /meals/close` may take 8 MiB, which is twice the most
-  text that can be held.
+  body takes up to 256 KiB. The body of `POST /seating/moves` may take 1 MiB, and that of
+  `POST /meals/close` 8 MiB, which is twice the most text that can be held.
