@@ -12,6 +12,7 @@ pub table Refusal | status: u16 | message: Literal {
   not_on_menu     | 422         | "That dish isn't on the menu."
   dish_is_chosen  | 409         | "A guest has chosen that dish."
   guest_declined  | 409         | "That guest has declined."
+  seating_changed | 409         | "A guest isn't at the table that their move is from."
   table_full      | 409         | "A table would have more guests than seats."
   kept_apart      | 409         | "Two guests who must be kept apart would share a table."
   rule_exists     | 409         | "Those two are already kept apart."

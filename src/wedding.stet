@@ -1,6 +1,6 @@
 // One wedding's plan, and the rules that it always follows. The parts have every way to change it.
 // They know nothing of HTTP or of the store, and an edit that's refused changes nothing.
-part guest_list, menu, invitation, replies, seating, keep_apart, order
+part guest_list, menu, invitation, replies, seating, moves, keep_apart, order
 
 import json { Json }
 import unicode
@@ -125,7 +125,7 @@ pub type Wedding {
     }
   }
   // No other edit changes a guest's table, or their name.
-  claim every method except [move_guest, swap_guests, remove_table] {
+  claim every method except [move_guest, move_guests, swap_guests, remove_table] {
     every id, was in old @guests {
       if @guests.get(id) is some(now) { now.table_id == was.table_id }
     }

@@ -18,10 +18,14 @@ fn Avoids.allergies(self) -> Allergies {
 
 data Said { is_coming: Bool, dish: ZeroOrOne? = none, avoids: Avoids? = none }
 
+// One guest's part of a list of moves. A stale one is from a table that they aren't at.
+data Listed { guest: GuestNumber, to: ZeroOrOne?, is_stale: Bool }
+
 type Step =
   | move(GuestNumber, ZeroOrOne)
   | unseat(GuestNumber)
   | trade(GuestNumber, GuestNumber)
+  | move_many(List<Listed>)              // A guest's last move replaces any others.
   | reply(ZeroOrOne, GuestNumber, Said)  // by a party, for a guest who may not be its own
   | reply_for_both(ZeroOrOne, Said, Said)
   | add_rule(GuestNumber, GuestNumber)
@@ -103,6 +107,11 @@ fn Model.after(self, step: Step) -> Model? {
       next.people[a].table = second.table
       next.people[b].table = first.table
     }
+    :move_many(moves) => for n, move in Map.of(moves, move => (move.guest, move)) {
+      person = try @people.get(n)
+      if move.is_stale or (person.is_coming == false and move.to is not none) { return none }
+      next.people[n].table = move.to
+    }
     :reply(party, n, said) => if not next.hear(party, n, said) { return none }
     :reply_for_both(party, first, second) => {
       if not next.hear(party, party * 2, first) { return none }
@@ -169,12 +178,22 @@ fn Said.answer(self) -> Answer {
   }
 }
 
+fn Listed.move(self, wedding: Wedding) -> Move {
+  table_id = wedding.guests.get("{@guest}")?.table_id
+  wrong: Text? = if table_id == "0" { none } else { "0" }
+  Move { from: if @is_stale { wrong } else { table_id }, to: @to.map(table => "{table}") }
+}
+
 // The server never uses an id twice, so adding what's already there does nothing.
 fn take_step(edit wedding: Wedding, step: Step, new_id: Str) {
   match step {
     :move(n, table) => wedding.move_guest("{n}", "{table}")
     :unseat(n) => wedding.move_guest("{n}", none)
     :trade(a, b) => wedding.swap_guests("{a}", "{b}")
+    :move_many(listed) => {
+      moves = Map.of(listed, one => ("{one.guest}", one.move(wedding)))
+      wedding.move_guests(moves)
+    }
     :reply(party, n, said) => wedding.reply("{party}", Map.of_pairs([("{n}", said.answer())]))
     :reply_for_both(party, first, second) => wedding.reply("{party}", Map.of_pairs([
       ("{party * 2}", first.answer()),
@@ -292,6 +311,43 @@ test "every step of the busy start is accepted" {
 test "a busy wedding agrees with the plain model too" (steps: List<Step>, is_closed: Bool) {
   closing: List<Step> = if is_closed { [:close] } else { [] }
   expect_same_as_model(busy_start + closing + steps)
+}
+
+// ## A list of moves
+
+test "a list's refusal is the first kind that applies anywhere in it" {
+  is_reversed = each(false, true)
+  var wedding = small_wedding()
+  for step in busy_start { expect is_accepted(edit wedding, step, "rule") }
+
+  // Each is wrong in one way, and they're in the order of their refusals.
+  faults: List<(Text, Move, Refusal)> = [
+    ("9", Move { from: none, to: none }, :no_such_guest),
+    ("1", Move { from: "0", to: "9" }, :no_such_table),
+    ("0", Move { from: "0", to: "1" }, :guest_declined),
+    ("2", Move { from: "9", to: "0" }, :seating_changed),
+  ]
+  overfilling: List<(Text, Move)> = [("3", Move { from: "1", to: "0" })]
+  for at, (_, _, expected) in faults {
+    var moves = faults[at..].map(((id, move, _)) => (copy id, copy move)) + overfilling
+    if is_reversed { moves.reverse() }
+    expect wedding.move_guests(Map.of_pairs(moves)) fails Refusal(given) and given == expected
+  }
+
+  expect wedding.move_guests(Map.of_pairs(overfilling)) fails Clash.tables(["0"])
+}
+
+test "a clash lists every rule or else every table, in the order that they were added" {
+  var wedding = small_wedding()
+  for id in ["0", "1"] { wedding.change_table(id, none, 1) }
+  moves = Map.of([3, 2, 1, 0], n => ("{n}", Move { from: none, to: "{n / 2}" }))
+  expect wedding.move_guests(moves) fails Clash.tables(["0", "1"])
+
+  for (id, first, second) in [("z", "3", "2"), ("kept", "1", "2"), ("a", "0", "1")] {
+    wedding.add_rule(id, Pair { first, second })
+  }
+
+  expect wedding.move_guests(moves) fails Clash.rules(["z", "a"])
 }
 
 // ## Quotas
