@@ -40,9 +40,9 @@ fn State.wedding(self, id: Str) -> Wedding {
   @weddings.get(id) else panic("a wedding's tokens are removed with it")
 }
 
-fn State.change_wedding(edit self, id: Str, make_edit: fn(edit Wedding) fails Refusal) {
+fn State.change_wedding<E>(edit self, id: Str, make_edit: fn(edit Wedding) fails Refusal | E) {
   var wedding = @wedding(id)
-  make_edit(edit wedding) catch refusal { fail refusal.to_error() }
+  make_edit(edit wedding) catch Refusal(refusal) { fail refusal.to_error() }
   @weddings.put(id, wedding)
 }
 
@@ -68,7 +68,7 @@ pub fn State.plan(self, caller: SignedIn<Text>) -> Wedding {
   @wedding(@admit_couple(caller.id))
 }
 
-pub fn State.change_plan(edit self, tx: Tx, make_edit: fn(edit Wedding) fails Refusal) {
+pub fn State.change_plan<E>(edit self, tx: Tx, make_edit: fn(edit Wedding) fails Refusal | E) {
   @change_wedding(@admit_couple(tx.user_id), make_edit)
 }
 

@@ -441,6 +441,172 @@ test "when a move and a changed reply race for one table, only one gets it" {
   })
 }
 
+// ## A list of moves
+
+// A wedding whose guests, parties and tables are known by name. Everyone has accepted with a dish.
+data Hall {
+  couple: TestClient,
+  ids: Map<Text, Text> = Map(),       // of the guests and the tables
+  parties: Map<Text, Party> = Map(),  // by their first guest
+}
+
+fn set_up_hall(tables: [(Text, Int)], parties: [List<Text>]) -> Hall {
+  var hall = Hall { couple: start_wedding("kim") }
+  dish = add_dish(hall.couple, "Trout")
+  for (name, seats) in tables { hall.ids[name] = add_table(hall.couple, seats) }
+  for names in parties {
+    party = invite(hall.couple, names[0], names)
+    for at, name in names { hall.ids[name] = party.guests[at] }
+    expect party.reply(party.guests.map(id => accepts(id, dish))).status() == 204
+    hall.parties[names[0]] = party
+  }
+
+  hall
+}
+
+fn Hall.seat(self, guest: Str, table: Str) {
+  expect seat(@couple, @ids[guest], @ids[table]).status() == 204
+}
+
+// Returns the rule's id.
+fn Hall.keep_apart(self, first: Str, second: Str) -> Text {
+  @couple.post("/keep-apart", pair(@ids[first], @ids[second])).text_at("id")
+}
+
+// "-" is null, and a name that the hall doesn't know is sent as it is.
+fn Hall.id_json(self, name: Str) -> Text {
+  if name == "-" { "null" } else { json.quote(@ids.get(name) else name) }
+}
+
+// Each move is a guest, the table that they leave and the one that they go to, as in "Ann A -".
+fn Hall.moves_json(self, moves: [Text]) -> Text {
+  objects = moves.map(move => {
+    [guest, from, to] = move.words().map(name => @id_json(name)) else panic("a move has 3 words")
+    "\{\"guest\":{guest},\"from\":{from},\"to\":{to}}"
+  })
+
+  "[{objects.join(",")}]"
+}
+
+fn Hall.moves_body(self, moves: [Text]) -> Text { "\{\"moves\":{@moves_json(moves)}}" }
+
+fn Hall.move(self, moves: [Text]) -> Reply { @couple.post("/seating/moves", @moves_body(moves)) }
+
+fn Hall.expect_seated(self, tables: [List<Text>]) {
+  plan = @couple.get("/wedding")
+  for at, names in tables {
+    expect plan.json_at("tables.{at}.guests") == json.encode(names.map(name => copy @ids[name]))
+  }
+}
+
+// Three full tables. Ann is kept from Bob, and Bob from Cy. Meals are closed.
+fn set_up_full_hall() -> Hall {
+  var hall = set_up_hall([("A", 1), ("B", 1), ("C", 1)], [["Ann"], ["Bob"], ["Cy"]])
+  for (guest, table) in [("Ann", "A"), ("Bob", "B"), ("Cy", "C")] { hall.seat(guest, table) }
+  hall.ids["Ann's rule"] = hall.keep_apart("Ann", "Bob")
+  hall.ids["Cy's rule"] = hall.keep_apart("Bob", "Cy")
+  expect hall.couple.post("/meals/close", "").status() == 204
+  hall
+}
+
+test "only the final seating of a list is judged, and a refusal names what's in the way" {
+  with_server(() => {
+    hall = set_up_full_hall()
+    cook = signed_in("cook", issue(hall.couple, "caterer"))
+    (plan, order) = (hall.couple.get("/wedding").body, cook.get("/order").body)
+
+    together = hall.move(["Cy C B", "Ann A B"])
+    expect together.status() == 409
+    expect together.body
+      == json.object()
+        .put("error", "kept_apart")
+        .put("message", "Two guests who must be kept apart would share a table.")
+        .put("rules", [hall.ids["Ann's rule"], hall.ids["Cy's rule"]])
+        .finish()
+
+    overfull = hall.move(["Ann A C"])
+    expect is_refused(overfull, 409, "table_full") and not overfull.contains("rules")
+    expect overfull.json_at("tables") == json.encode([hall.ids["C"]])
+    expect is_refused(hall.move(["Ann A -", "Bob C -"]), 409, "seating_changed")
+    expect hall.couple.get("/wedding").body == plan
+
+    expect hall.move(["Ann A B", "Bob B C", "Cy C A"]).status() == 204
+    hall.expect_seated([["Cy"], ["Ann"], ["Bob"]])
+    expect cook.get("/order").body == order
+  })
+}
+
+test "a list of moves takes the couple, a well-formed body and their own guests and tables" {
+  with_server(() => {
+    hall = set_up_full_hall()
+    stranger = invite(start_wedding("max"), "Foxes", ["Al"]).guests[0]
+    expect is_refused(hall.move(["Ann B -", "Bob B Nowhere"]), 404, "no_such_table")
+    expect is_refused(hall.move(["Ann A -", "Ann A -"]), 400, "listed_twice")
+    expect is_refused(hall.move(["Nobody - -", "Ann A -", "Ann A B"]), 400, "listed_twice")
+    expect is_refused(hall.move(["{stranger} - -"]), 404, "no_such_guest")
+    expect hall.move([]).status() == 204
+    for body in [`{"moves":"all"}`, `{}`, `{"moves":[{}]}`, `{"moves":[],"left_out":[]}`, ""] {
+      expect hall.couple.post("/seating/moves", body).status() == 400
+    }
+
+    for outsider in [hall.parties["Ann"].client, signed_in("cook", issue(hall.couple, "caterer"))] {
+      for moves in [hall.moves_body(["Ann A -"]), hall.moves_body(["Ann A B", "Ann A C"])] {
+        expect is_refused(outsider.post("/seating/moves", moves), 403, "wrong_role")
+      }
+    }
+
+    hall.expect_seated([["Ann"], ["Bob"], ["Cy"]])
+  })
+}
+
+test "a move may leave out either side, which then means no table" {
+  with_server(() => {
+    hall = set_up_full_hall()
+    for (side, table) in [("from", "A"), ("to", "A")] {
+      move = json.object().put("guest", hall.ids["Ann"]).put(side, hall.ids[table]).finish()
+      expect hall.couple.post("/seating/moves", "\{\"moves\":[{move}]}").status() == 204
+      hall.expect_seated([if side == "from" { [] } else { ["Ann"] }])
+    }
+  })
+}
+
+test "when two lists and a changed reply race for the same guest and seat, only one wins" {
+  with_server(() => {
+    hall = set_up_hall([("A", 1), ("B", 1)], [["Ann"], ["Bob"], ["Cy"]])
+    (cy, cys_party) = (hall.ids["Cy"], hall.parties["Cy"])
+    hall.seat("Cy", "A")
+    expect cys_party.reply([declines(cy)]).status() == 204
+    replies = simulate(only: [], () => tasks.map_index(3, i => match i {
+      0 => hall.move(["Ann - A", "Bob - B"])
+      1 => hall.move(["Bob - A"])
+      else => cys_party.reply([accepts(cy)])
+    }))
+
+    statuses = replies.map(reply => reply.status())
+    expect statuses.sorted() == [204, 409, 409]
+    hall.expect_seated(match statuses.find(204) {
+      some(0) => [["Ann"], ["Bob"]]
+      some(1) => [["Bob"], []]
+      else => [["Cy"], []]
+    })
+  })
+}
+
+test "whatever fails, a list of moves is made whole or not at all" {
+  with_server(() => {
+    hall = set_up_hall([("A", 2), ("B", 2)], [["Ann", "Bob"]])
+    keyed = hall.couple.with_header("idempotency-key", "moves")
+    body = hall.moves_body(["Ann - A", "Bob - B"])
+    first_try = simulate(() => keyed.post("/seating/moves", body))
+    is_made = first_try.end is :status(204)
+      or hall.couple.get("/wedding").int_at("tables.0.guests.size") > 0
+    hall.expect_seated(if is_made { [["Ann"], ["Bob"]] } else { [[], []] })
+
+    expect keyed.post("/seating/moves", body).status() == 204
+    hall.expect_seated([["Ann"], ["Bob"]])
+  })
+}
+
 // ## Closing meals
 
 test "a caterer sees nothing until meals are closed, and then only totals and allergies" {
@@ -749,6 +915,7 @@ fn set_up_customer(name: Str) -> Customer {
     seat(couple, junior, second),
     couple.post("/keep-apart", pair(senior, junior)),
     couple.post("/swaps", pair(senior, junior)),
+    Hall { couple }.move(["{senior} {second} {second}"]),
     party.reply([accepts(senior, dish, ["{name}berries"]), declines(cousin)]),
     couple.post("/parties/{party.id}/reply", reply_body([accepts(junior, dish)])),
     couple.post("/meals/close", ""),
@@ -789,6 +956,7 @@ test "each route keeps weddings and roles apart" {
 }
 
 test "no sequence of requests breaks a rule or gets a 500" (seed: request_search.Seed) {
+  set_time_limit(120s)
   request_search.run(with_server, seed, set_up_customer)
 }
 
@@ -818,7 +986,7 @@ test "neither a party nor a caterer can tell that another guest's name holds an 
   })
 }
 
-type SeatingSecret = move | unseat | new_rule | removed_rule | new_table
+type SeatingSecret = move | unseat | list_of_moves | new_rule | removed_rule | new_table
 
 test "a party can't tell how its members are seated, or whom they're kept from" {
   secret = each(SeatingSecret.all)
@@ -828,6 +996,8 @@ test "a party can't tell how its members are seated, or whom they're kept from" 
       match secret {
         :move => seat(couple, ann, tables[2])
         :unseat => couple.delete("/guests/{ann}/seat")
+        :list_of_moves =>
+          Hall { couple }.move(["{ann} {tables[0]} -", "{di} {tables[1]} {tables[0]}"])
         :new_rule => couple.post("/keep-apart", pair(bob, di))
         :removed_rule => couple.delete("/keep-apart/{rule}")
         :new_table => couple.post("/tables", `{"name":"Porch","seats":1}`)

@@ -2,6 +2,7 @@
 import error
 
 pub table Refusal | status: u16 | message: Literal {
+  listed_twice    | 400         | "A guest is listed twice."
   no_such_party   | 404         | "There's no such party."
   no_such_guest   | 404         | "There's no such guest."
   no_such_dish    | 404         | "There's no such dish."

@@ -1,8 +1,8 @@
 // The routes by which a party sees its invitation and replies to it.
-import error
 import json { Json }
 import server/http { Request, Response, SignedIn }
 import server/verbs { Verbs }
+import ../refusal { Refusal }
 import ../state { database }
 import ../wedding { Allergies, Answer, Attendance, Invitation }
 import ../writes
@@ -66,10 +66,7 @@ data NewReply is Json { guests: List<NewAnswer> }
 fn NewReply.answers(self) -> Map<Text, Answer> {
   var answers = Map<Text, Answer>()
   for guest in @guests {
-    if answers.has(guest.id) {
-      fail error.bad_request("A guest is listed twice.", code: "listed_twice")
-    }
-
+    if answers.has(guest.id) { fail Refusal.listed_twice.to_error() }
     answers[guest.id] = Answer {
       is_attending: guest.attending,
       dish_id: guest.dish,

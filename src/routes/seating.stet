@@ -2,7 +2,9 @@
 import json { Json }
 import server/http { Request, Response, SignedIn }
 import server/verbs { Verbs }
-import ../wedding { Name, Pair, Seats, Table }
+import ../refusal { Refusal }
+import ../wedding { Clash, Move, Name, Pair, Seats, Table }
+import ../writes
 import ./plan
 
 pub fn add_routes(edit router: http.Router<Text>) {
@@ -14,6 +16,9 @@ pub fn add_routes(edit router: http.Router<Text>) {
   router.write("POST /swaps", swap_guests)
   router.write("POST /keep-apart", add_rule)
   router.write("DELETE /keep-apart/:id", remove_rule)
+  router.with(http.Options { max_body: 1 << 20 }, large => {
+    large.write("POST /seating/moves", move_guests)
+  })
 }
 
 data NewTable is Json { name: Name, seats: Seats }
@@ -47,6 +52,44 @@ data TwoGuests is Json { first: Text, second: Text }
 
 fn swap_guests(caller: SignedIn<Text>, request: Request, pair: TwoGuests) -> Response {
   plan.change(caller, request, wedding => wedding.swap_guests(pair.first, pair.second))
+}
+
+data ListedMove { guest: Text, from: Text? = none, to: Text? = none }
+ListedMove is Json { writes_null = true }
+
+data MoveList is Json { moves: List<ListedMove> }
+
+fn MoveList.by_guest(self) -> Map<Text, Move> {
+  var moves = Map<Text, Move>()
+  for move in @moves {
+    if moves.has(move.guest) { fail Refusal.listed_twice }
+    moves[move.guest] = Move { from: move.from, to: move.to }
+  }
+
+  moves
+}
+
+fn move_guests(caller: SignedIn<Text>, request: Request, body: http.Later<MoveList>) -> Response {
+  writes.save(caller, request, (state, tx) => {
+    // A parsed list can be many times its body's size, so it isn't read until the wedding's turn.
+    list = body.read()
+    state.change_plan(tx, wedding => wedding.move_guests(list.by_guest())) catch Clash(clash) {
+      return clash_response(clash)
+    }
+
+    http.empty(204)
+  })
+}
+
+// This is the usual refusal, with a field for the ids.
+fn clash_response(clash: Clash) -> Response {
+  (refusal, field, ids) = match clash {
+    :rules(ids) => (Refusal.kept_apart, "rules", ids)
+    :tables(ids) => (Refusal.table_full, "tables", ids)
+  }
+
+  body = json.object().put("error", refusal.name).put("message", refusal.message).put(field, ids)
+  http.json(refusal.status, body.finish())
 }
 
 fn add_rule(caller: SignedIn<Text>, request: Request, new: TwoGuests) -> Response {
