@@ -350,6 +350,170 @@ test "a clash lists every rule or else every table, in the order that they were 
   expect wedding.move_guests(moves) fails Clash.rules(["z", "a"])
 }
 
+// ## Suggestions
+
+// These rooms have four parties, eight guests and three tables. Ids are numbers, but each kind is
+// added from the highest down, so that nothing can rely on sorting them.
+type PartyNumber = Int where 0 <= it <= 3
+type PlaceNumber = Int where 0 <= it <= 7
+type TableNumber = Int where 0 <= it <= 2
+type TableSize = Int where 1 <= it <= 5
+
+data Invitee { party: PartyNumber, is_coming: Bool? }
+
+data Room {
+  seats: [TableSize; 3],
+  guests: [Invitee; 8],
+  seated: [(PlaceNumber, TableNumber); 3],
+  rules: List<(PlaceNumber, PlaceNumber)>,
+}
+
+// A seat or a rule that's refused is left out.
+fn Room.wedding(self) -> Wedding {
+  var wedding = Wedding("Kim and Lee")
+  for n in reverse 0..4 { wedding.add_party("{n}", "Party") }
+  for n, seats in reverse @seats { wedding.add_table("{n}", Table { name: "Table", seats }) }
+  for n, guest in reverse @guests { wedding.add_guest("{n}", "{guest.party}", "Guest") }
+  for (n, table) in @seated {
+    wedding.move_guest("{n}", "{table}") catch _ {}
+  }
+
+  for n, guest in @guests {
+    if guest.is_coming is some(is_attending) {
+      wedding.reply("{guest.party}", Map.of_pairs([("{n}", Answer { is_attending })]))
+    }
+  }
+
+  for at, (a, b) in @rules.first_items(8) {
+    wedding.add_rule("{at}", Pair { first: "{a}", second: "{b}" }) catch _ {}
+  }
+
+  wedding
+}
+
+// This follows the ticket's words. It tries each table by moving the guests one by one, and shares
+// nothing with suggestion.stet.
+fn plain_suggestion(wedding: Wedding, scope: Scope) -> Suggestion {
+  offered = wedding.tables.keys().filter(id => scope.tables?.has(id) else true)
+  parties = wedding.parties.keys().filter(id => scope.parties?.has(id) else true)
+  groups = Map.of(
+    parties,
+    party => (
+      copy party,
+      wedding.guests
+        .filter((_, guest) => {
+          is_coming = guest.attendance is :attending
+            or (scope.includes_awaited and guest.attendance is :awaited)
+          guest.party_id == party and is_coming and guest.table_id is none
+        })
+        .keys(),
+    ),
+  )
+  joined = Map.of(
+    parties,
+    party => (
+      copy party,
+      offered.filter(table => {
+        sitting_at(wedding, table).any(guest => guest.party_id == party)
+      }),
+    ),
+  )
+
+  var after = copy wedding, reasons = Map<Text, LeftOut>()
+  for is_joining in [true, false] {
+    for size in reverse 1..=wedding.guests.size {
+      for party, group in groups {
+        if group.size != size or joined[party].is_empty() == is_joining { continue }
+        usable = if is_joining { joined[party] } else { offered }
+        roomy = usable.filter(table => plain_free_seats(after, table) >= size)
+        fitting = roomy.filter(table => with_group_at(after, group, table) is not none)
+        most = fitting.map(table => plain_free_seats(after, table)).max()
+        if fitting.first_where(table => plain_free_seats(after, table) == most) is some(table) {
+          after = with_group_at(after, group, table) else panic("it fits")
+        } else {
+          reasons[party] = if roomy.is_empty() { :no_room } else { :kept_apart }
+        }
+      }
+    }
+  }
+
+  var suggestion = Suggestion { moves: Map(), left_out: Map() }
+  for party, group in groups {
+    if reasons.get(party) is some(reason) {
+      suggestion.left_out[party] = reason
+    } else {
+      for id in group {
+        suggestion.moves[id] = Move { from: none, to: after.guests[id].table_id }
+      }
+    }
+  }
+
+  suggestion
+}
+
+fn sitting_at(wedding: Wedding, table: Str) -> List<Guest> {
+  wedding.guests.values().filter(guest => {
+    guest.table_id == table and guest.attendance is not :declined
+  })
+}
+
+fn plain_free_seats(wedding: Wedding, table: Str) -> Int {
+  wedding.tables[table].seats - sitting_at(wedding, table).size
+}
+
+fn with_group_at(wedding: Wedding, group: [Text], table: Str) -> Wedding? {
+  var after = copy wedding
+  for id in group {
+    after.move_guest(id, table) catch _ { return none }
+  }
+
+  after
+}
+
+test "a suggestion is that of a plain model, and its moves are accepted and leave nothing to add" (
+  room: Room,
+  parties: [PartyNumber; 4]?,
+  tables: [TableNumber; 3]?,
+  includes_awaited: Bool,
+) {
+  scope = Scope {
+    parties: parties.map(numbers => Set.of(numbers.map(n => "{n}"))),
+    tables: tables.map(numbers => Set.of(numbers.map(n => "{n}"))),
+    includes_awaited,
+  }
+
+  var wedding = room.wedding()
+  (suggestion, expected) = (wedding.suggest(scope), plain_suggestion(wedding, scope))
+  expect suggestion.moves.entry_list() == expected.moves.entry_list()
+  expect suggestion.left_out.entry_list() == expected.left_out.entry_list()
+
+  wedding.move_guests(suggestion.moves)
+  again = wedding.suggest(scope)
+  expect again.moves.is_empty() and again.left_out.keys() == suggestion.left_out.keys()
+}
+
+test "2,000 guests in a chain of rules are dealt out to 500 tables, and can all move on at once" {
+  var wedding = Wedding("Kim and Lee")
+  for n in 0..500 { wedding.add_table("{n}", Table { name: "Table", seats: 4 }) }
+  for n in 0..2_000 {
+    wedding.add_party("{n}", "Party")
+    wedding.add_guest("{n}", "{n}", "Guest")
+    if n > 0 {
+      wedding.add_rule("{n}", Pair { first: "{n - 1}", second: "{n}" })
+    }
+  }
+
+  suggestion = wedding.suggest(Scope { parties: none, tables: none, includes_awaited: true })
+  expect suggestion.left_out.is_empty()
+  expect suggestion.moves.map((id, move) => (copy id, copy move))
+    == List.filled_by(2_000, n => ("{n}", Move { from: none, to: "{n % 500}" }))
+  wedding.move_guests(suggestion.moves)
+
+  onward = List.filled_by(2_000, n => ("{n}", Move { from: "{n % 500}", to: "{(n + 1) % 500}" }))
+  wedding.move_guests(Map.of_pairs(onward))
+  expect onward.all(((id, move)) => wedding.guests[id].table_id == move.to)
+}
+
 // ## Quotas
 
 test "a wedding takes 2,000 parties and 500 tables, and no more" {
