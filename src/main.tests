@@ -607,6 +607,156 @@ test "whatever fails, a list of moves is made whole or not at all" {
   })
 }
 
+// ## Suggestions
+
+fn Hall.suggest(self, body: Str) -> Reply { @couple.post("/seating/suggest", body) }
+
+fn Hall.only_tables(self, names: [Text]) -> Text {
+  json.object().put("tables", names.map(name => copy @ids[name])).finish()
+}
+
+fn Hall.only_parties(self, names: [Text]) -> Text {
+  json.object().put("parties", names.map(name => copy @parties[name].id)).finish()
+}
+
+// Each of `left_out` is a party's first guest and a reason, as in "Bob no_room".
+fn Hall.expect_suggested(self, body: Str, moves: [Text], left_out: [Text]) {
+  reasons = left_out.map(entry => {
+    [name, reason] = entry.words().list() else panic("an entry has 2 words")
+    json.object().put("party", @parties[name].id).put("reason", reason).finish()
+  })
+
+  reply = @suggest(body)
+  expect reply.status() == 200
+  expect reply.body == "\{\"moves\":{@moves_json(moves)},\"left_out\":[{reasons.join(",")}]}"
+}
+
+fn set_up_empty_hall() -> Hall {
+  set_up_hall([("A", 4), ("B", 4)], [["Ann"], ["Bob", "Cy"], ["Di", "Ed", "Flo"], ["Gus", "Hal"]])
+}
+
+test "a room is seated in two requests, and the same moves can't be made twice" {
+  with_server(() => {
+    hall = set_up_empty_hall()
+    before = hall.couple.get("/wedding").body
+    moves: List<Text> = [
+      "Ann - A", "Bob - B", "Cy - B", "Di - A", "Ed - A", "Flo - A", "Gus - B", "Hal - B",
+    ]
+    hall.expect_suggested(`{}`, moves, [])
+    expect hall.couple.get("/wedding").body == before
+
+    expect hall.move(moves).status() == 204
+    power_loss()
+    start([])
+    hall.expect_seated([["Ann", "Di", "Ed", "Flo"], ["Bob", "Cy", "Gus", "Hal"]])
+    hall.expect_suggested(`{}`, [], [])
+    expect is_refused(hall.move(moves), 409, "seating_changed")
+  })
+}
+
+test "a suggestion keeps to the tables and parties that are listed, in any order" {
+  with_server(() => {
+    hall = set_up_empty_hall()
+    hall.expect_suggested(
+      hall.only_tables(["B"]),
+      ["Ann - B", "Di - B", "Ed - B", "Flo - B"],
+      ["Bob no_room", "Gus no_room"],
+    )
+
+    for parties in [hall.only_parties(["Gus", "Bob"]), hall.only_parties(["Bob", "Gus", "Bob"])] {
+      hall.expect_suggested(parties, ["Bob - A", "Cy - A", "Gus - B", "Hal - B"], [])
+    }
+
+    nobody: List<Text> = ["Ann no_room", "Bob no_room", "Di no_room", "Gus no_room"]
+    hall.expect_suggested(`{"tables":[]}`, [], nobody)
+    hall.expect_suggested(`{"parties":[]}`, [], [])
+    for everything in [hall.only_tables(["B", "A", "B"]), `{"tables":null,"parties":null}`] {
+      expect hall.suggest(everything).body == hall.suggest(`{}`).body
+    }
+  })
+}
+
+test "a group is left out for a rule with a group that's placed, or for one within it" {
+  with_server(() => {
+    hall = set_up_empty_hall()
+    rule = hall.keep_apart("Bob", "Gus")
+    hall.expect_suggested(
+      `{}`,
+      ["Ann - B", "Bob - B", "Cy - B", "Di - A", "Ed - A", "Flo - A"],
+      ["Gus kept_apart"],
+    )
+
+    expect hall.couple.delete("/keep-apart/{rule}").status() == 204
+    _ = hall.keep_apart("Di", "Ed")
+    hall.expect_suggested(
+      `{}`,
+      ["Ann - A", "Bob - A", "Cy - A", "Gus - B", "Hal - B"],
+      ["Di kept_apart"],
+    )
+  })
+}
+
+test "a group joins the rest of its party first, if their table is offered, even once meals close" {
+  with_server(() => {
+    hall = set_up_hall([("Top", 1), ("A", 3)], [["Ann", "Bob"], ["Cy", "Di"], ["Ed", "Flo"]])
+    hall.seat("Ann", "Top")
+    hall.seat("Ed", "A")
+    hall.expect_suggested(`{}`, ["Flo - A"], ["Ann no_room", "Cy no_room"])
+    expect hall.couple.post("/meals/close", "").status() == 204
+    hall.expect_suggested(hall.only_tables(["A"]), ["Bob - A", "Flo - A"], ["Cy no_room"])
+  })
+}
+
+test "a guest who has declined takes no seat and blocks nobody, and can only be moved to no table" {
+  with_server(() => {
+    var hall = set_up_hall([("A", 2)], [["Ann"], ["Di"]])
+    (anns, dis) = (hall.parties["Ann"], hall.parties["Di"])
+    for name in ["Bob", "Cy"] {
+      hall.ids[name] = hall.couple.post("/parties/{anns.id}/guests", named(name)).text_at("id")
+    }
+
+    hall.seat("Di", "A")
+    expect anns.reply([declines(hall.ids["Cy"])]).status() == 204
+    expect dis.reply([declines(hall.ids["Di"])]).status() == 204
+    _ = hall.keep_apart("Di", "Ann")
+    hall.expect_suggested(`{}`, ["Ann - A"], [])
+    hall.expect_suggested(`{"awaited":true}`, ["Ann - A", "Bob - A"], [])
+    expect hall.move(["Ann - A", "Bob - A"]).status() == 204
+
+    returning = dis.reply([accepts(hall.ids["Di"])])
+    expect returning.status() == 409
+    expect returning.body
+      == `{"error":"ask_the_couple",`
+        + `"message":"The seating has changed since you declined. Please ask the couple."}`
+    expect is_refused(hall.move(["Di A A"]), 409, "guest_declined")
+    expect is_refused(hall.move(["Di - -"]), 409, "seating_changed")
+    expect hall.move(["Di A -"]).status() == 204
+  })
+}
+
+test "a suggestion takes the couple, a well-formed body and their own parties and tables" {
+  with_server(() => {
+    hall = set_up_full_hall()
+    max = start_wedding("max")
+    strangers = json.object().put("parties", [invite(max, "Foxes", ["Al"]).id])
+    _ = add_table(max, 1)
+    expect max.post("/seating/suggest", `{"awaited":true}`).int_at("moves.size") == 1
+    hall.expect_suggested(`{"awaited":true}`, [], [])
+    expect is_refused(hall.suggest(strangers.finish()), 404, "no_such_party")
+    expect is_refused(hall.suggest(`{"tables":["x"],"parties":["x"]}`), 404, "no_such_party")
+    expect is_refused(hall.suggest(`{"tables":["x"],"parties":[]}`), 404, "no_such_table")
+    for body in [`{"awaited":"yes"}`, `{"tables":"all"}`, `{"table":[]}`, ""] {
+      expect hall.suggest(body).status() == 400
+    }
+
+    for outsider in [hall.parties["Ann"].client, signed_in("cook", issue(hall.couple, "caterer"))] {
+      for body in [`{}`, `{"parties":["x"]}`] {
+        expect is_refused(outsider.post("/seating/suggest", body), 403, "wrong_role")
+      }
+    }
+  })
+}
+
 // ## Closing meals
 
 test "a caterer sees nothing until meals are closed, and then only totals and allergies" {
@@ -905,19 +1055,27 @@ fn set_up_customer(name: Str) -> Customer {
   couple = start_wedding(name)
   caterer = signed_in("{name}-cook", issue(couple, "caterer"))
   (dish, _) = (add_dish(couple, "{name}pie"), add_dish(couple, "{name}soup"))
-  party = invite(couple, "{name}-family", ["{name} senior", "{name} junior", "{name} cousin"])
-  [senior, junior, cousin] = party.guests else panic("three were invited")
+  members = ["senior", "junior", "cousin", "aunt"].map(member => "{name} {member}")
+  party = invite(couple, "{name}-family", members)
+
+  // The aunt is given no table, so there's always something to suggest.
+  [senior, junior, cousin, aunt] = party.guests else panic("four were invited")
   (first, second) = (add_table(couple, 2), add_table(couple, 1))
   spares = [issue(couple, "couple"), couple.post("/tokens", party_token(party.id, "{name} junior"))]
+  limited = json.object().put("parties", [party.id]).put("tables", [first])
   for reply in [
     couple.patch("/guests/{cousin}", named("{name} niece")),
     seat(couple, senior, first),
     seat(couple, junior, second),
     couple.post("/keep-apart", pair(senior, junior)),
+    couple.post("/seating/suggest", limited.put("awaited", true).finish()),
     couple.post("/swaps", pair(senior, junior)),
     Hall { couple }.move(["{senior} {second} {second}"]),
     party.reply([accepts(senior, dish, ["{name}berries"]), declines(cousin)]),
-    couple.post("/parties/{party.id}/reply", reply_body([accepts(junior, dish)])),
+    couple.post("/parties/{party.id}/reply", reply_body([
+      accepts(junior, dish),
+      accepts(aunt, dish),
+    ])),
     couple.post("/meals/close", ""),
     caterer.get("/order"),
     couple.post("/meals/reopen", ""),
@@ -969,6 +1127,11 @@ test "neither a caterer nor another party can tell that a party has replied" {
       outsiders: [cook, joneses.client, anonymous()],
       () => smiths.reply([accepts(ann, beef, ["nuts"])]),
     )
+
+    for (outsider, status) in [(cook, 403), (joneses.client, 403), (anonymous(), 401)] {
+      refused = outsider.post("/parties/{smiths.id}/reply", reply_body([accepts(ann)]))
+      expect refused.status() == status
+    }
   })
 }
 
@@ -1068,6 +1231,7 @@ test "a caterer can't tell from a closed order whose plate is whose, or what a g
 
     expect couple.post("/meals/close", "").status() == 204
     expect cook.get("/order").int_at("dishes.0.allergies.size") == 2
+    expect is_refused(cook.delete("/dishes/{beef}"), 403, "wrong_role")
   })
 }
 

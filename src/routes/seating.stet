@@ -3,7 +3,8 @@ import json { Json }
 import server/http { Request, Response, SignedIn }
 import server/verbs { Verbs }
 import ../refusal { Refusal }
-import ../wedding { Clash, Move, Name, Pair, Seats, Table }
+import ../state { database }
+import ../wedding { Clash, LeftOut, Move, Name, Pair, Scope, Seats, Table }
 import ../writes
 import ./plan
 
@@ -16,6 +17,7 @@ pub fn add_routes(edit router: http.Router<Text>) {
   router.write("POST /swaps", swap_guests)
   router.write("POST /keep-apart", add_rule)
   router.write("DELETE /keep-apart/:id", remove_rule)
+  router.read("POST /seating/suggest", suggest)
   router.with(http.Options { max_body: 1 << 20 }, large => {
     large.write("POST /seating/moves", move_guests)
   })
@@ -90,6 +92,36 @@ fn clash_response(clash: Clash) -> Response {
 
   body = json.object().put("error", refusal.name).put("message", refusal.message).put(field, ids)
   http.json(refusal.status, body.finish())
+}
+
+data Wanted is Json {
+  parties: List<Text>? = none,
+  tables: List<Text>? = none,
+  awaited: Bool = false,
+}
+
+data LeftOutView is Json { party: Text, reason: LeftOut }
+data SuggestionView is Json { moves: List<ListedMove>, left_out: List<LeftOutView> }
+
+fn suggest(caller: SignedIn<Text>, request: Request, wanted: Wanted) -> SuggestionView {
+  scope = Scope {
+    parties: wanted.parties.map(ids => Set.of(ids)),
+    tables: wanted.tables.map(ids => Set.of(ids)),
+    includes_awaited: wanted.awaited,
+  }
+
+  suggestion = database.read(request, state => {
+    state.plan(caller).suggest(scope) catch Refusal(refusal) { fail refusal.to_error() }
+  })
+
+  SuggestionView {
+    moves: suggestion.moves.map((guest, move) => ListedMove {
+      guest,
+      from: move.from,
+      to: move.to,
+    }),
+    left_out: suggestion.left_out.map((party, reason) => LeftOutView { party, reason }),
+  }
 }
 
 fn add_rule(caller: SignedIn<Text>, request: Request, new: TwoGuests) -> Response {
