@@ -9,6 +9,7 @@ import http.client, json, os, subprocess, sys, time
 FULL = "--full" in sys.argv
 GUESTS, DISHES = 2000, 100
 PARTIES, TABLES, SEATED, RULES = (2000, 500, 2000, 5000) if FULL else (2, 10, 40, 20)
+MIB = 1 << 20
 slowest = {}
 
 
@@ -44,6 +45,10 @@ def longest(word, size=200):
     return word.ljust(size, "x")
 
 
+def moves(before, after):
+    return {"moves": [{"guest": id, "from": before.get(id), "to": after.get(id)} for id in before | after]}
+
+
 server = start()
 try:
     couple = call(None, "POST", "/weddings", {"name": longest("Wedding")})["token"]
@@ -71,6 +76,26 @@ try:
         for at in range(0, len(party["guests"]), 100):  # A body may take 256 KiB.
             some = [answers[guest["id"]] for guest in party["guests"][at : at + 100]]
             call(party["token"], "POST", "/invitation/reply", {"guests": some})
+
+    # Clear the room, try everyone at one table, fill it as suggested, and put it back as it was.
+    seating = {guests[n]: tables[n % TABLES] for n in range(SEATED)}
+    call(couple, "POST", "/seating/moves", moves(seating, {}))
+    crowd = call(couple, "POST", "/seating/moves", moves({}, dict.fromkeys(guests, tables[0])), "kept_apart")
+    assert len(crowd["rules"]) == RULES
+    everything = {"parties": [party["id"] for party in parties], "tables": tables}
+    suggestion = call(couple, "POST", "/seating/suggest", everything)
+    suggested = {move["guest"]: move["to"] for move in suggestion["moves"]}
+    assert (len(suggested), len(suggestion["left_out"])) == ((GUESTS, 0) if FULL else (0, PARTIES))
+    call(couple, "POST", "/seating/moves", {"moves": suggestion["moves"]})
+    call(couple, "POST", "/seating/moves", moves(suggested, seating))
+
+    # A body of exactly 1 MiB is read, and a longer one is refused for its length alone.
+    filler = "x" * (MIB - len(json.dumps(moves({"": None}, {}))))
+    call(couple, "POST", "/seating/moves", moves({filler: None}, {}), refusal="no_such_guest")
+    too_long = {"authorization": f"Bearer {couple}", "content-length": MIB + 1}
+    connection.request("POST", "/seating/moves", headers=too_long)
+    assert connection.getresponse().status == 413
+    connection.close()
 
     call(couple, "POST", "/swaps", {"first": guests[0], "second": guests[TABLES]})
     assert call(couple, "GET", "/meals/names") == {"dishes": [], "guests": [], "texts": []}
