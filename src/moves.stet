@@ -73,6 +73,20 @@ pub fn Wedding.move_guests(edit self, moves: Map<Text, Move>) {
   // A list is refused only for good reason.
   claim succeeds == are_fair_moves(old self, moves)
 
+  // A clash names just the rules that would be broken, or just the tables that would overflow.
+  claim if fails Clash.rules(ids) {
+    every id: Text {
+      ids.has(id) == (@keep_apart.get(id) is some(pair) and is_broken_by(pair, old self, moves))
+    }
+  }
+
+  claim if fails Clash.tables(ids) {
+    every id: Text {
+      ids.has(id)
+        == (@tables.get(id) is some(table) and head_count_after(old self, moves, id) > table.seats)
+    }
+  }
+
   // Each refusal is sought in the whole list before the next is.
   if moves.any((id, _) => not @guests.has(id)) { fail Refusal.no_such_guest }
   if moves.any((_, move) => move.to is some(table_id) and not @tables.has(table_id)) {

@@ -14,6 +14,13 @@ fn Scope.has_table(self, id: Str) -> Bool {
 
 // Returns whether the guest is in their party's group, which is placed whole or left out.
 fn Guest.needs_seat(self, scope: Scope) -> Bool {
+  claim result
+    == (scope.has_party(@party_id) and @table_id is none and match @attendance {
+      :attending => true
+      :awaited => scope.includes_awaited
+      :declined => false
+    })
+
   @table_id is none
     and (@attendance is :attending or (@attendance is :awaited and scope.includes_awaited))
     and scope.has_party(@party_id)
@@ -26,7 +33,104 @@ pub LeftOut is Json
 // guests.
 pub data Suggestion { moves: Map<Text, Move>, left_out: Map<Text, LeftOut> }
 
+// ## What the claims mean
+
+spec fn is_in_group(wedding: Wedding, scope: Scope, party_id: Str, id: Str) -> Bool {
+  wedding.guests.get(id) is some(guest) and guest.party_id == party_id and guest.needs_seat(scope)
+}
+
+spec fn group_size(wedding: Wedding, scope: Scope, party_id: Str) -> Int {
+  wedding.guests.count((_, guest) => guest.party_id == party_id and guest.needs_seat(scope))
+}
+
+// Says that someone in the party's group must be kept from this guest.
+spec fn is_rival(wedding: Wedding, scope: Scope, party_id: Str, id: Str) -> Bool {
+  any _, pair in wedding.keep_apart {
+    (pair.first == id and is_in_group(wedding, scope, party_id, pair.second))
+      or (pair.second == id and is_in_group(wedding, scope, party_id, pair.first))
+  }
+}
+
+// Says that the table is offered, and that some of the party already sit there.
+spec fn is_joined(wedding: Wedding, scope: Scope, party_id: Str, table_id: Str) -> Bool {
+  scope.has_table(table_id)
+    and any _, guest in wedding.guests { guest.party_id == party_id and guest.seat() == table_id }
+}
+
+spec fn may_use(wedding: Wedding, scope: Scope, party_id: Str, table_id: Str) -> Bool {
+  wedding.tables.has(table_id)
+    and scope.has_table(table_id)
+    and (is_joined(wedding, scope, party_id, table_id)
+      or every other: Text { not is_joined(wedding, scope, party_id, other) })
+}
+
+// Says that the party's group could still go to the table, once the moves are made.
+spec fn would_fit(
+  wedding: Wedding,
+  scope: Scope,
+  moves: Map<Text, Move>,
+  party_id: Str,
+  table_id: Str,
+) -> Bool {
+  wedding.tables.get(table_id) is some(table)
+    and head_count_after(wedding, moves, table_id) + group_size(wedding, scope, party_id)
+      <= table.seats
+    and every id, guest in wedding.guests {
+      if is_rival(wedding, scope, party_id, id) {
+        not is_in_group(wedding, scope, party_id, id)
+          and seat_after_move(guest, moves.get(id)) != table_id
+      }
+    }
+}
+
+// ## Suggesting
+
 pub fn Wedding.suggest(self, scope: Scope) -> Suggestion {
+  claim succeeds
+    == ((if scope.parties is some(ids) {
+      every id in ids { @parties.has(id) }
+    })
+      and (if scope.tables is some(ids) {
+        every id in ids { @tables.has(id) }
+      }))
+
+  // `move_guests` accepts the moves.
+  claim if succeeds { are_fair_moves(self, result.moves) }
+
+  // Only a guest who has no table is moved, and only to one that their group may use.
+  claim if succeeds {
+    every id, move in result.moves {
+      @guests.get(id) is some(guest)
+        and guest.table_id is none
+        and guest.needs_seat(scope)
+        and move.to is some(table_id)
+        and may_use(self, scope, guest.party_id, table_id)
+    }
+  }
+
+  // Each group goes whole to one table, or else is listed as left out.
+  claim if succeeds {
+    every id, guest in @guests {
+      if guest.needs_seat(scope) {
+        result.moves.has(id) != result.left_out.has(guest.party_id) and every other, _ in @guests {
+          if is_in_group(self, scope, guest.party_id, other) {
+            result.moves.get(other) == result.moves.get(id)
+          }
+        }
+      }
+    }
+  }
+
+  // A group is left out only if no table that it may use would fit it once the moves are made.
+  claim if succeeds {
+    every party_id, _ in result.left_out {
+      group_size(self, scope, party_id) > 0 and every table_id, _ in @tables {
+        not may_use(self, scope, party_id, table_id)
+          or not would_fit(self, scope, result.moves, party_id, table_id)
+      }
+    }
+  }
+
   if scope.parties is some(ids) and ids.any(id => not @parties.has(id)) {
     fail Refusal.no_such_party
   }
@@ -35,91 +139,56 @@ pub fn Wedding.suggest(self, scope: Scope) -> Suggestion {
 
   groups = @groups(scope)
   outcomes = @place_groups(scope, groups)
-  var suggestion = Suggestion { moves: Map(), left_out: Map() }
-  for group in groups {
-    match outcomes[group.party_id] {
-      :placed(table_id) => for id in group.members {
-        suggestion.moves[id] = Move { from: none, to: table_id }
+  suggestion = as_suggestion(groups, outcomes)
+  prove every id, guest in @guests {
+    suggestion.moves.get(id)
+      == if guest.needs_seat(scope) and outcomes.get(guest.party_id) is some(:placed(to)) {
+        some(Move { from: none, to })
+      } else {
+        none
       }
-      :left_out(reason) => suggestion.left_out[group.party_id] = reason
-    }
+  }
+
+  prove every id, guest in @guests {
+    seat_after_move(guest, suggestion.moves.get(id)) == guest.seat_given(scope, outcomes)
+  }
+
+  prove every id: Text {
+    head_count_after(self, suggestion.moves, id) == head_count_given(self, scope, outcomes, id)
   }
 
   suggestion
 }
 
-// ## Groups
+fn as_suggestion(groups: Map<Text, Group>, outcomes: Map<Text, Outcome>) -> Suggestion {
+  claim every party_id: Text {
+    result.left_out.has(party_id)
+      == (groups.has(party_id) and outcomes.get(party_id) is some(:left_out(_)))
+  }
 
-data Group {
-  party_id: Text,
-  members: List<Text> = [],
-  rivals: List<Text> = [],   // the guests whom any member must be kept from
-  joins: Set<Text> = Set(),  // the offered tables where the rest of the party sit
-}
-
-// Returns the groups that aren't empty, in the order that their parties were invited.
-fn Wedding.groups(self, scope: Scope) -> List<Group> {
-  var groups = Map<Text, Group>()
-  for party_id, _ in @parties { groups[party_id] = Group { party_id } }
-  for id, guest in @guests {
-    if guest.needs_seat(scope) { groups[guest.party_id].members.push(id) }
-    if guest.seat() is some(table_id) and scope.has_table(table_id) {
-      groups[guest.party_id].joins.add(table_id)
+  claim every party_id, group in groups {
+    if outcomes.get(party_id) is some(:placed(_)) {
+      every id in group.members { result.moves.has(id) }
     }
   }
 
-  for _, pair in @keep_apart {
-    (first, second) = (@guests[pair.first], @guests[pair.second])
-    if first.needs_seat(scope) { groups[first.party_id].rivals.push(pair.second) }
-    if second.needs_seat(scope) { groups[second.party_id].rivals.push(pair.first) }
-  }
-
-  groups.values().filter(group => not group.members.is_empty())
-}
-
-// ## Placing them
-
-type Outcome = placed(Text) | left_out(LeftOut)
-
-// Returns each group's outcome, keyed by its party.
-fn Wedding.place_groups(self, scope: Scope, groups: List<Group>) -> Map<Text, Outcome> {
-  var free_seats = Map<Text, Int>(), outcomes = Map<Text, Outcome>()
-  for id, table in @tables {
-    if scope.has_table(id) { free_seats[id] = table.seats - head_count(@guests, id) }
-  }
-
-  // Joining groups go first, and then larger ones. The sort is stable.
-  for group in groups.sorted_by(group => (group.joins.is_empty(), -group.members.size)) {
-    barred = Set.of(group.rivals.filter_map(id => @guests[id].seat_given(scope, outcomes)))
-    outcome = group.choose_table(free_seats, barred)
-    if outcome is :placed(table_id) { free_seats[table_id] -= group.members.size }
-    outcomes[group.party_id] = outcome
-  }
-
-  outcomes
-}
-
-// The table where the guest would sit, counting the groups that have been placed so far.
-fn Guest.seat_given(self, scope: Scope, outcomes: Map<Text, Outcome>) -> Text? {
-  if not @needs_seat(scope) { return @seat() }
-  if outcomes.get(@party_id) is some(:placed(table_id)) { table_id } else { none }
-}
-
-// Takes the fitting table with the most free seats, or the first of several. `barred` has the
-// tables where its rivals sit.
-fn Group.choose_table(self, free_seats: Map<Text, Int>, barred: Set<Text>) -> Outcome {
-  is_divided = Set.of(@members).has_any(Set.of(@rivals))
-  var outcome = Outcome.left_out(:no_room), most = 0
-  for id, free in free_seats {
-    if free < @members.size or free <= most { continue }
-    if not @joins.is_empty() and not @joins.has(id) { continue }
-
-    if not is_divided and not barred.has(id) {
-      (outcome, most) = (:placed(id), free)
-    } else if outcome is :left_out(_) {
-      outcome = :left_out(:kept_apart)
+  claim every id, move in result.moves {
+    any party_id, group in groups {
+      group.members.has(id)
+        and outcomes.get(party_id) is some(:placed(to))
+        and move == Move { from: none, to }
     }
   }
 
-  outcome
+  var suggestion = Suggestion { moves: Map(), left_out: Map() }
+  for party_id, group in groups {
+    match outcomes[party_id] {
+      :placed(table_id) => for id in group.members {
+        suggestion.moves[id] = Move { from: none, to: table_id }
+      }
+      :left_out(reason) => suggestion.left_out[party_id] = reason
+    }
+  }
+
+  suggestion
 }
