@@ -34,6 +34,7 @@ fn Wedding.place_groups(self, scope: Scope, groups: Map<Text, Group>) -> Map<Tex
   // Joining groups go first, and then larger ones. The sort is stable.
   turns = groups.keys().sorted_by(id => (groups[id].joins.is_empty(), -groups[id].members.size))
   for at, party_id in turns {
+    // After every turn, the plan so far could be suggested as it stands.
     invariant is_sound(self, scope, outcomes) and are_free_seats(free_seats, self, scope, outcomes)
     invariant every i, id in turns { outcomes.has(id) == (i < at) }
 
