@@ -54,6 +54,8 @@ request is about. A token is shown only once, so issue a spare for the couple.
 | Couple | `PATCH`, `DELETE /tables/:id` | `name?`, `seats?` | Changes or removes it |
 | Couple | `PUT`, `DELETE /guests/:id/seat` | `table` | Moves a guest, or takes their table away |
 | Couple | `POST /swaps` | `first`, `second` | Has two guests trade tables |
+| Couple | `POST /seating/suggest` | `parties?`, `tables?` (ids), `awaited?` | Proposes `moves`, lists the parties `left_out`, and changes nothing |
+| Couple | `POST /seating/moves` | `moves`, each with `guest`, `from?`, `to?` | Makes every move, or none |
 | Couple | `POST /keep-apart` | `first`, `second` | Keeps two guests at different tables |
 | Couple | `DELETE /keep-apart/:id` | | Removes that rule |
 | Couple | `GET /meals/names` | | Lists the held `texts`, and the `dishes` and `guests` that have one |
@@ -67,6 +69,45 @@ request is about. A token is shown only once, so issue a spare for the couple.
 Adding something gets 201 and its `id`, and any other write gets 204. A refusal changes nothing, and
 looks like `{"error": "kept_apart", "message": "…"}`. src/refusal.stet lists the plan's refusals. To
 retry a write safely, send an `Idempotency-Key` header. NOTES.md has the finer rules and the quotas.
+
+## Seating the whole room
+
+Ask for a suggestion, change what you like, and send its moves. Both work while meals are closed.
+
+```sh
+call $couple POST /tables '{"name": "Top", "seats": 8}'
+suggestion=$(call $couple POST /seating/suggest '{"awaited": true}')
+# {"moves":[{"guest":"…","from":null,"to":"…"},…],"left_out":[]}
+call $couple POST /seating/moves "$(echo "$suggestion" | jq '{moves}')"
+```
+
+`parties` and `tables` limit a suggestion to those. A missing list means all, and an empty one none.
+- A party's **group** is its members who are coming and have no table. With `awaited`, those who
+  haven't replied count as coming.
+- A group goes whole to one table, or is left out. A table **fits** if it has free seats for them all
+  and no rule would be broken. Someone who has declined takes no seat and blocks nobody.
+- If any of the party already sit at offered tables, the group is **joining**, and may use only those.
+- Joining groups are placed first, and then the others. Within each kind the largest goes first, and
+  then the party that was invited first. Each takes the fitting table with the most free seats, and
+  then the one that was added first.
+- A group's `reason` for being left out is `no_room` if, at its turn, no table that it may use had
+  enough free seats, and otherwise `kept_apart`.
+
+A group that's placed is never moved to make room for another, so **a cleverer plan might seat more.**
+
+In a move, `from` and `to` are each a table's id, or null or missing for no table. Only the final
+seating is judged, so full tables can trade guests. The refusal is the first of these that applies
+anywhere in the list. Ids, like a suggestion's lists, are in the order of `GET /wedding`.
+
+| Refusal | When |
+|-|-|
+| 400 `listed_twice` | A guest has two moves |
+| 404 `no_such_guest` | A `guest` is unknown |
+| 404 `no_such_table` | A `to` is unknown |
+| 409 `guest_declined` | A `to` gives a table to a guest who has declined |
+| 409 `seating_changed` | A `from` isn't the guest's `table` in `GET /wedding`, as in a stale list |
+| 409 `kept_apart` | Rules would be broken. The body's `rules` has all of their ids |
+| 409 `table_full` | Tables would overflow. The body's `tables` has all of their ids |
 
 ## Names in the order
 
@@ -104,6 +145,14 @@ Replies and seating:
   or the quota is used up.
 - A guest who hasn't declined can be moved to any table that has a free seat and nobody they're kept
   from. Two seated guests can be swapped if neither's new table has someone they're kept from.
+- A list of moves is made whole or not at all, and changes nothing but the listed guests' tables. It's
+  accepted exactly when its guests and tables exist, each `from` is right, it seats nobody who has
+  declined, and its final seating breaks no rule and overfills no table. The `rules` or `tables` of
+  a refusal are just those that are in the way.
+- A suggestion's moves are accepted by the plan that it was made for. They move only guests who have
+  no table, and only to one that their group may use. Each group goes whole to one table, or is
+  listed as left out.
+- A group is left out only if no table that it may use would fit it once those moves are made.
 - Only a reply changes a guest's attendance, dish or allergies. Their table changes only if they're
   moved or swapped or it's removed, and they leave the list only if they or their party are removed.
 - An edit to a plan that's refused changes nothing.
@@ -155,6 +204,10 @@ and that a keep-apart rule goes only in a change that does nothing else to the p
 - That the other fair edits are accepted, such as a removal or a table's new size, and that they
   leave other dishes, tables and parties alone. Adding and removing each kind of thing, replies,
   seating, resizing and closing are compared with a plain model.
+- The order in which groups are placed, which fitting table each takes, the `reason` for one that's
+  left out and the order of a suggestion's lists. They're compared with a plain model.
+- That a guest who's listed twice is refused, which refusal a list of moves gets, and the order of
+  its ids.
 - How a text is split into words, which of them count as names, and the ids and the sorting in
   `GET /meals/names`. They're compared with a plain model.
 - That no other response tells a party about seating or rules, a caterer about names, or either of
@@ -165,6 +218,7 @@ and that a keep-apart rule goes only in a change that does nothing else to the p
   `database.write` only through `writes.save`. That its turns and its quota of idempotency keys are
   enough is tested by test/busy_wedding.py and slow/many_keys.py.
 - Size. test/large_wedding.py runs the built server with 2,000 guests, and slow/full_wedding.sh fills
-  the quotas for tables, parties and rules too. A wedding is saved whole at each change, so a write
-  to that largest one took up to about 160 ms. Closing it took up to about 350 ms with every allergy
-  held.
+  the quotas for tables, parties and rules too. slow/whole_room.py seats 2,000 guests in two
+  requests. A wedding is saved whole at each change, so a write to that largest one took up to about
+  200 ms. Closing it took up to about 350 ms with every allergy held, a suggestion about 25 ms, and
+  2,000 moves about 110 ms.
