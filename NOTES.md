@@ -1,7 +1,10 @@
 # Notes
 
 ## Open questions
-None.
+- Should taking back a decline be refused when the guest's old seat is gone? The ticket has every
+  member become awaited and keep their table, and an awaited guest takes a seat. That can break rule
+  2 or 4, so just then it gets 409 `kept_apart` or `table_full`, as a reply by the couple would. The
+  other way would be to accept it and clear that guest's table, but "only their answers go".
 
 ## Rules that must always hold
 1. A party never accepts for more people than it has named places, and answers only for its own.
@@ -15,7 +18,8 @@ None.
    meals are closed. Only closing closes them, and only reopening opens them.
 7. Only the couple sees or changes their plan. A party sees just its own invitation, and learns
    nothing of seating or rules but that it must ask the couple.
-8. Only a reply changes a guest's answer, and no edit drops or reseats a guest whom it isn't about.
+8. Only a reply, or taking one back, changes a guest's answer, and no edit drops or reseats a guest
+   whom it isn't about.
 9. No reply is refused, and no allergy is altered or dropped, because of anyone's name.
 10. Only the couple learns what's held. A party learns nothing of who else is invited.
 11. A suggestion's moves, sent to an unchanged wedding, are always accepted. They never move a seated
@@ -23,6 +27,9 @@ None.
 12. A group is left out only if no table that it may use would fit it once those moves are made.
 13. A list of moves is made whole or not at all, changes only the listed guests' tables, and never
     overfills a table or seats a kept-apart pair together.
+14. Once a party's reply has been taken back, each of its members is awaited, with no dish and no
+    allergies.
+15. Taking back a reply changes nothing about any other party's guests.
 
 ## Other rules
 - A guest who declines gives up their seat, but the plan remembers their table, and they return to
@@ -36,6 +43,8 @@ None.
   it was, by trying again while its other members decline.
 - A reply is accepted or refused whole. Members, dishes and allergies that it leaves out stay as
   they were, and `"allergies": []` clears them. It may accept before a dish is chosen.
+- Taking back a reply is accepted or refused whole. If it would both break a rule and overfill a
+  table, it gets `kept_apart`.
 - Allergies are free text. Words are split at spaces, punctuation and symbols, and compared without
   regard to case. Accents count. The common words that aren't names are: and, for, of, the, to,
   with, plus, one, baby, child and guest.
@@ -44,8 +53,8 @@ None.
   reported before a held text. A body with any field but `allow` gets 400.
 - Meals can't be closed while someone who's coming has no dish. For a guest who won't eat, put
   "No meal" on the menu.
-- While meals are closed, all replies and menu edits are refused, and so is removing a guest who's
-  coming. Seating, rules, names and invitations can still change.
+- While meals are closed, all replies and menu edits are refused, and so is taking back a reply or
+  removing a guest who's coming. Seating, rules, names and invitations can still change.
 - For a late change, the couple reopens meals, which hides the order, and closes them again, which
   raises its `revision`. Caterers aren't notified.
 - A guest with a keep-apart rule, or their party, can't be removed until the rule is. A pair has at
