@@ -1,4 +1,4 @@
-// A party's reply.
+// A party's reply, and taking it back.
 part of wedding
 
 // One guest's part of a reply. A dish or allergies that are left out stay as they were, so that
@@ -141,6 +141,23 @@ pub fn Wedding.reply(edit self, party_id: Str, answers: Map<Text, Answer>) {
   prove fits_the_seating(self, answers)
     == ((every id, table in @tables { head_count(proposed, id) <= table.seats })
       and (every _, pair in @keep_apart { not pair.sits_together(proposed) }))
+  @check_seating(proposed)
+  @guests = proposed
+}
+
+// Makes every member of the party awaited again. One who had declined returns to their table, so
+// the seating can stand in the way, as it can of a reply.
+pub fn Wedding.take_back_reply(edit self, party_id: Str) {
+  if not @parties.has(party_id) { fail Refusal.no_such_party }
+  @check_meals_are_open()
+
+  var proposed = copy @guests
+  for _, edit guest in proposed {
+    if guest.party_id == party_id {
+      guest = Guest { ..guest, attendance: :awaited, dish_id: none, allergies: [] }
+    }
+  }
+
   @check_seating(proposed)
   @guests = proposed
 }

@@ -115,8 +115,8 @@ pub type Wedding {
   claim every method except [remove_guest, remove_party] {
     every id, _ in old @guests { @guests.has(id) }
   }
-  // Only a reply changes whether a guest is coming, their dish or their allergies.
-  claim every method except [reply] {
+  // Only a reply, or taking one back, changes whether a guest is coming, their dish or allergies.
+  claim every method except [reply, take_back_reply] {
     every id, was in old @guests {
       if @guests.get(id) is some(now) {
         now.attendance == was.attendance

@@ -28,6 +28,7 @@ type Step =
   | move_many(List<Listed>)              // A guest's last move replaces any others.
   | reply(ZeroOrOne, GuestNumber, Said)  // by a party, for a guest who may not be its own
   | reply_for_both(ZeroOrOne, Said, Said)
+  | take_back_reply(ZeroOrOne)
   | add_rule(GuestNumber, GuestNumber)
   | remove_rule(GuestNumber, GuestNumber)
   | rename(GuestNumber)
@@ -117,6 +118,12 @@ fn Model.after(self, step: Step) -> Model? {
       if not next.hear(party, party * 2, first) { return none }
       if not next.hear(party, party * 2 + 1, second) { return none }
     }
+    :take_back_reply(party) => {
+      if @is_closed or not @parties.has(party) { return none }
+      for n, person in @people {
+        if n / 2 == party { next.people[n] = Person { table: person.table } }
+      }
+    }
     :add_rule(a, b) => {
       if a == b or @rules.has((a, b)) or @rules.has((b, a)) { return none }
       next.rules.push((a, b))
@@ -199,6 +206,7 @@ fn take_step(edit wedding: Wedding, step: Step, new_id: Str) {
       ("{party * 2}", first.answer()),
       ("{party * 2 + 1}", second.answer()),
     ]))
+    :take_back_reply(party) => wedding.take_back_reply("{party}")
     :add_rule(a, b) => wedding.add_rule(new_id, Pair { first: "{a}", second: "{b}" })
     :remove_rule(a, b) => {
       ids = wedding.keep_apart
@@ -311,6 +319,42 @@ test "every step of the busy start is accepted" {
 test "a busy wedding agrees with the plain model too" (steps: List<Step>, is_closed: Bool) {
   closing: List<Step> = if is_closed { [:close] } else { [] }
   expect_same_as_model(busy_start + closing + steps)
+}
+
+// ## Taking back a reply
+
+test "a decline can't be taken back until the guest's table has room, and no rival" {
+  var wedding = small_wedding()
+  for step in busy_start { expect is_accepted(edit wedding, step, "rule") }
+
+  before = copy wedding
+  expect wedding.take_back_reply("0") fails :kept_apart  // The table is full too.
+  expect wedding == before
+  wedding.swap_guests("1", "3")
+  expect wedding.take_back_reply("0") fails :table_full
+
+  wedding.close_meals(Set())
+  expect wedding.take_back_reply("0") fails :meals_closed
+  wedding.reopen_meals()
+
+  wedding.move_guest("3", none)
+  wedding.take_back_reply("0")
+  expect wedding.guests["0"] == Guest { party_id: "0", name: "Guest", table_id: "0" }
+  expect wedding.guests["1"] == Guest { party_id: "0", name: "Guest", table_id: "1" }
+}
+
+test "two members who declined the same seat in turn can't both return to it" {
+  var wedding = small_wedding()
+  wedding.change_table("0", none, 1)
+  for id in ["0", "1"] {
+    wedding.move_guest(id, "0")
+    wedding.reply("0", Map.of_pairs([(copy id, Answer { is_attending: false })]))
+  }
+
+  expect wedding.take_back_reply("0") fails :table_full
+  wedding.change_table("0", none, 2)
+  wedding.add_rule("rule", Pair { first: "0", second: "1" })
+  expect wedding.take_back_reply("0") fails :kept_apart
 }
 
 // ## A list of moves
