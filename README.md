@@ -62,6 +62,7 @@ request is about. A token is shown only once, so issue a spare for the couple.
 | Couple | `POST /meals/close` | `allow?` (texts), or no body | Closes replies and the menu, if every held text is allowed |
 | Couple | `POST /meals/reopen` | | Reopens them |
 | Couple | `POST /parties/:id/reply` | as below | Records a reply that came by post or phone |
+| Couple | `DELETE /parties/:id/reply` | | Takes back all of that party's answers |
 | Party | `GET /invitation` | | Shows the menu, and its own members and their answers |
 | Party | `POST /invitation/reply` | `guests`, each with `id`, `attending`, `dish?`, `allergies?` | Replies for some or all of its members |
 | Caterer, couple | `GET /order` | | Shows each dish's total, and a list of allergies for each plate that has any |
@@ -69,6 +70,17 @@ request is about. A token is shown only once, so issue a spare for the couple.
 Adding something gets 201 and its `id`, and any other write gets 204. A refusal changes nothing, and
 looks like `{"error": "kept_apart", "message": "…"}`. src/refusal.stet lists the plan's refusals. To
 retry a write safely, send an `Idempotency-Key` header. NOTES.md has the finer rules and the quotas.
+
+## Taking back a reply
+
+`DELETE /parties/:id/reply` makes each of the party's members `awaited` again, with no dish and no
+allergies, whoever sent the answers. They keep their ids, names and tables, and the party can reply
+afresh with the same tokens. An unknown party gets 404 `no_such_party`, and any other gets 409
+`meals_closed` while meals are closed.
+
+An awaited guest takes a seat, so **a member who had declined returns to their table.** If someone
+they're kept from would sit there, or it has no room, the request gets 409 `kept_apart` or
+`table_full`. Move someone, or clear that guest's table with `DELETE /guests/:id/seat`, and try again.
 
 ## Seating the whole room
 

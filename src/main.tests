@@ -1047,6 +1047,194 @@ test "a name that races the closing isn't let through by another text's being al
   })
 }
 
+// ## Taking back a reply
+
+fn take_back(caller: TestClient, party_id: Str) -> Reply {
+  caller.delete("/parties/{party_id}/reply")
+}
+
+// The Smiths, Ann and Bob, have both accepted. Of the Joneses, Cy has and Di hasn't replied.
+data Replied { couple: TestClient, smiths: Party, joneses: Party, beef: Text }
+
+fn set_up_replies() -> Replied {
+  kim = start_wedding("kim")
+  (trout, beef) = (add_dish(kim, "Trout"), add_dish(kim, "Beef"))
+  (smiths, joneses) = (invite(kim, "Smiths", ["Ann", "Bob"]), invite(kim, "Joneses", ["Cy", "Di"]))
+  (ann, bob, cy) = (smiths.guests[0], smiths.guests[1], joneses.guests[0])
+  expect smiths.reply([accepts(ann, trout, ["nuts"])]).status() == 204
+  expect kim.post("/parties/{smiths.id}/reply", reply_body([accepts(bob, beef)])).status() == 204
+  expect joneses.reply([accepts(cy, trout, ["egg"])]).status() == 204
+  Replied { couple: kim, smiths, joneses, beef }
+}
+
+// The attendance, dish and allergies of each guest in the list at `path`.
+fn answers_at(seen: Reply, path: Str) -> List<Text> {
+  List.filled_by(seen.int_at("{path}.size"), i => {
+    ["attendance", "dish", "allergies"].map(field => seen.json_at("{path}.{i}.{field}")).join(" ")
+  })
+}
+
+const no_answer = `"awaited" null []`
+
+test "a reply that's taken back leaves its party awaited and others alone, even after a restart" {
+  with_server(() => {
+    Replied { couple, smiths, .. } = set_up_replies()
+    before = couple.get("/wedding")
+    expect take_back(couple, smiths.id).status() == 204
+    (plan, invitation) = (couple.get("/wedding"), smiths.client.get("/invitation"))
+    expect answers_at(plan, "parties.0.guests") == [no_answer, no_answer]
+    expect answers_at(invitation, "guests") == [no_answer, no_answer]
+    expect plan.json_at("parties.1") == before.json_at("parties.1")
+
+    power_loss()
+    start([])
+    expect couple.get("/wedding").body == plan.body
+    expect smiths.client.get("/invitation").body == invitation.body
+    expect take_back(couple, smiths.id).status() == 204
+    expect couple.get("/wedding").body == plan.body
+  })
+}
+
+test "a reply that's taken back isn't in the next order" {
+  with_server(() => {
+    Replied { couple, smiths, .. } = set_up_replies()
+    expect take_back(couple, smiths.id).status() == 204
+    expect couple.post("/meals/close", "").status() == 204
+    expect couple.get("/order").body
+      == `{"revision":1,"dishes":[{"dish":"Trout","total":1,"allergies":[["egg"]]},`
+        + `{"dish":"Beef","total":0,"allergies":[]}]}`
+  })
+}
+
+test "a fresh reply inherits nothing from one that was taken back" {
+  with_server(() => {
+    Replied { couple, smiths, .. } = set_up_replies()
+    expect take_back(couple, smiths.id).status() == 204
+    expect smiths.reply([accepts(smiths.guests[0])]).status() == 204
+    expect answers_at(smiths.client.get("/invitation"), "guests")
+      == [`"attending" null []`, no_answer]
+    expect is_refused(couple.post("/meals/close", ""), 409, "dish_missing")
+  })
+}
+
+test "taking back a reply clears a decline and its allergies, and a text that was held" {
+  with_server(() => {
+    Replied { couple, joneses, .. } = set_up_replies()
+    (cy, di) = (joneses.guests[0], joneses.guests[1])
+    card = [Says { ..declines(di), allergies: ["soy"] }, accepts(cy, allergies: ["same as Ann"])]
+    expect couple.post("/parties/{joneses.id}/reply", reply_body(card)).status() == 204
+    expect couple.get("/meals/names").body == held_report([], [cy], ["same as Ann"])
+
+    expect take_back(couple, joneses.id).status() == 204
+    expect answers_at(couple.get("/wedding"), "parties.1.guests") == [no_answer, no_answer]
+    expect couple.get("/meals/names").body == held_report([], [], [])
+    expect couple.post("/meals/close", "").status() == 204
+  })
+}
+
+test "a guest whose reply is taken back keeps their table, or is suggested one only as awaited" {
+  with_server(() => {
+    Replied { couple, smiths, joneses, .. } = set_up_replies()
+    [ann, bob, cy, di] = (smiths.guests + joneses.guests) else panic("four were invited")
+    table = add_table(couple, 4)
+    expect seat(couple, ann, table).status() == 204
+    expect take_back(couple, smiths.id).status() == 204
+    expect couple.get("/wedding").text_at("parties.0.guests.0.table") == table
+
+    hall = Hall { couple }
+    hall.expect_suggested(`{}`, ["{cy} - {table}"], [])
+    hall.expect_suggested(`{"awaited":true}`, [bob, cy, di].map(id => "{id} - {table}"), [])
+  })
+}
+
+test "a reply can't be taken back while meals are closed, and an unknown party is reported first" {
+  with_server(() => {
+    Replied { couple, smiths, beef, .. } = set_up_replies()
+    silent = invite(couple, "Foxes", ["Al"])
+    expect couple.post("/meals/close", "").status() == 204
+    (plan, order) = (couple.get("/wedding").body, couple.get("/order").body)
+    expect is_refused(take_back(couple, smiths.id), 409, "meals_closed")
+    expect is_refused(take_back(couple, silent.id), 409, "meals_closed")
+    expect is_refused(take_back(couple, "x"), 404, "no_such_party")
+    expect couple.get("/wedding").body == plan and couple.get("/order").body == order
+
+    expect couple.post("/meals/reopen", "").status() == 204
+    expect take_back(couple, silent.id).status() == 204
+    expect take_back(couple, smiths.id).status() == 204
+    expect couple.delete("/dishes/{beef}").status() == 204
+  })
+}
+
+test "only its own couple can take back a party's reply" {
+  with_server(() => {
+    Replied { couple, smiths, joneses, .. } = set_up_replies()
+    before = couple.get("/wedding").body
+    expect take_back(anonymous(), smiths.id).status() == 401
+    for outsider in [smiths.client, joneses.client, signed_in("cook", issue(couple, "caterer"))] {
+      expect is_refused(take_back(outsider, smiths.id), 403, "wrong_role")
+    }
+
+    expect is_refused(take_back(start_wedding("max"), smiths.id), 404, "no_such_party")
+    expect couple.get("/wedding").body == before
+  })
+}
+
+test "a decline whose seat is gone can be taken back once that guest's table is cleared" {
+  code = each("kept_apart", "table_full")
+  with_server(() => {
+    Feud { couple, smiths, ann, bob, di, tables, .. } = set_up_feud()
+    expect smiths.reply([declines(ann), accepts(bob, allergies: ["nuts"])]).status() == 204
+    blocked = if code == "kept_apart" {
+      seat(couple, di, tables[0])
+    } else {
+      couple.patch("/tables/{tables[0]}", `{"seats":1}`)
+    }
+
+    expect blocked.status() == 204
+    before = couple.get("/wedding").body
+    expect is_refused(take_back(couple, smiths.id), 409, code)
+    expect is_refused(take_back(smiths.client, smiths.id), 403, "wrong_role")
+    expect couple.get("/wedding").body == before
+
+    expect couple.delete("/guests/{ann}/seat").status() == 204
+    expect take_back(couple, smiths.id).status() == 204
+    expect answers_at(smiths.client.get("/invitation"), "guests") == [no_answer, no_answer]
+  })
+}
+
+test "when taking back a decline and a move race for one table, only one gets it" {
+  with_server(() => {
+    Feud { couple, smiths, ann, bob, di, tables, .. } = set_up_feud()
+    expect smiths.reply([declines(ann)]).status() == 204
+    (moved, taken) = simulate(
+      only: [],
+      () => tasks.all(() => seat(couple, di, tables[0]), () => take_back(couple, smiths.id)),
+    )
+    expect (moved.status(), taken.status()) is (204, 409) | (409, 204)
+    expect couple.get("/wedding").json_at("tables.0.guests")
+      == json.encode(if moved.status() == 204 { [bob, di] } else { [ann, bob] })
+  })
+}
+
+test "whatever fails, a reply is taken back whole, and a late retry doesn't erase a fresh one" {
+  with_server(() => {
+    Replied { couple, smiths, beef, .. } = set_up_replies()
+    keyed = couple.with_header("idempotency-key", "take back")
+    before = smiths.client.get("/invitation").body
+    first_try = simulate(() => take_back(keyed, smiths.id))
+    seen = smiths.client.get("/invitation")
+    if first_try.end is :status(204) or seen.body != before {
+      expect answers_at(seen, "guests") == [no_answer, no_answer]
+    }
+
+    expect take_back(keyed, smiths.id).status() == 204
+    expect smiths.reply([accepts(smiths.guests[0], beef)]).status() == 204
+    expect take_back(keyed, smiths.id).status() == 204
+    expect answers_at(smiths.client.get("/invitation"), "guests")
+      == ["\"attending\" \"{beef}\" []", no_answer]
+  })
+}
+
 // ## Every route, and every failure
 
 // Makes one wedding, and passes through the states that random requests would seldom reach. No
@@ -1071,6 +1259,8 @@ fn set_up_customer(name: Str) -> Customer {
     couple.post("/seating/suggest", limited.put("awaited", true).finish()),
     couple.post("/swaps", pair(senior, junior)),
     Hall { couple }.move(["{senior} {second} {second}"]),
+    party.reply([declines(senior)]),
+    take_back(couple, party.id),
     party.reply([accepts(senior, dish, ["{name}berries"]), declines(cousin)]),
     couple.post("/parties/{party.id}/reply", reply_body([
       accepts(junior, dish),
@@ -1131,6 +1321,7 @@ test "neither a caterer nor another party can tell that a party has replied" {
     for (outsider, status) in [(cook, 403), (joneses.client, 403), (anonymous(), 401)] {
       refused = outsider.post("/parties/{smiths.id}/reply", reply_body([accepts(ann)]))
       expect refused.status() == status
+      expect take_back(outsider, smiths.id).status() == status
     }
   })
 }

@@ -1,4 +1,5 @@
-// The routes by which a party sees its invitation and replies to it.
+// The routes by which a party sees its invitation and replies to it, and those by which the couple
+// records a reply or takes one back.
 import json { Json }
 import server/http { Request, Response, SignedIn }
 import server/verbs { Verbs }
@@ -12,6 +13,7 @@ pub fn add_routes(edit router: http.Router<Text>) {
   router.read("GET /invitation", show)
   router.write("POST /invitation/reply", reply)
   router.write("POST /parties/:id/reply", reply_for_party)
+  router.write("DELETE /parties/:id/reply", take_back_reply)
 }
 
 // This isn't the couple's view of a guest, so that what's added there stays hidden from parties.
@@ -89,4 +91,8 @@ fn reply(caller: SignedIn<Text>, request: Request, new: NewReply) -> Response {
 fn reply_for_party(caller: SignedIn<Text>, request: Request, id: Str, new: NewReply) -> Response {
   answers = new.answers()
   plan.change(caller, request, wedding => wedding.reply(id, answers))
+}
+
+fn take_back_reply(caller: SignedIn<Text>, request: Request, id: Str) -> Response {
+  plan.change(caller, request, wedding => wedding.take_back_reply(id))
 }
