@@ -121,6 +121,14 @@ try:
     call(couple, "POST", "/meals/close", {"allow": texts})
     assert call(cook, "GET", "/order") == {"revision": 2, "dishes": order}
 
+    # Taking back a reply clears that party's answers, and changes nothing else in the plan.
+    call(couple, "POST", "/meals/reopen")
+    plan = call(couple, "GET", "/wedding")
+    call(couple, "DELETE", f"/parties/{parties[0]['id']}/reply")
+    for guest in plan["parties"][0]["guests"]:
+        guest.update(attendance="awaited", dish=None, allergies=[])
+    assert call(couple, "GET", "/wedding") == plan
+
     call(couple, "PUT", f"/guests/{guests[0]}/seat", {"table": tables[1]}, refusal="kept_apart")
     call(couple, "DELETE", f"/parties/{parties[0]['id']}", refusal="guest_has_rule")
     call(couple, "DELETE", f"/tables/{tables[0]}")
