@@ -151,6 +151,10 @@ Replies and seating:
 - While meals are open, a party's reply for its own members, with dishes from the menu, is accepted
   and stored as written, whatever its allergies say and whatever anyone is called. The one exception
   is when a guest who had declined returns to a table that's full or has someone they're kept from.
+- Once a party's reply has been taken back, each of its members is awaited, with no dish and no
+  allergies. Nothing else in the plan changes, for them or for any other party's guests.
+- While meals are open, any party's reply can be taken back, unless a member who had declined would
+  then overfill their table or sit with someone they're kept from.
 - Two guests who must be kept apart never sit at one table, and no table has more guests than seats.
 - No edit to a plan erases or alters a keep-apart rule, except removing that rule.
 - A new rule for two different guests is accepted, unless they sit together, they have one already
@@ -165,8 +169,9 @@ Replies and seating:
   no table, and only to one that their group may use. Each group goes whole to one table, or is
   listed as left out.
 - A group is left out only if no table that it may use would fit it once those moves are made.
-- Only a reply changes a guest's attendance, dish or allergies. Their table changes only if they're
-  moved or swapped or it's removed, and they leave the list only if they or their party are removed.
+- Only a reply, or taking one back, changes a guest's attendance, dish or allergies. Their table
+  changes only if they're moved or swapped or it's removed, and they leave the list only if they or
+  their party are removed.
 - An edit to a plan that's refused changes nothing.
 
 The order:
@@ -215,7 +220,8 @@ and that a keep-apart rule goes only in a change that does nothing else to the p
   edit, and turning results into JSON.
 - That the other fair edits are accepted, such as a removal or a table's new size, and that they
   leave other dishes, tables and parties alone. Adding and removing each kind of thing, replies,
-  seating, resizing and closing are compared with a plain model.
+  taking them back, seating, resizing and closing are compared with a plain model.
+- Whether taking back a reply gets `kept_apart` or `table_full`, when the seating is in the way.
 - The order in which groups are placed, which fitting table each takes, the `reason` for one that's
   left out and the order of a suggestion's lists. They're compared with a plain model.
 - That a guest who's listed twice is refused, which refusal a list of moves gets, and the order of

@@ -145,9 +145,59 @@ pub fn Wedding.reply(edit self, party_id: Str, answers: Map<Text, Answer>) {
   @guests = proposed
 }
 
+// Says that the guest would sit at the table if all of this party were awaited.
+spec fn would_sit_at(guest: Guest, table_id: Str, party_id: Str) -> Bool {
+  guest.table_id == table_id and (guest.party_id == party_id or guest.attendance is not :declined)
+}
+
+// Says that taking back a party's reply would overfill no table, and seat no pair together.
+spec fn can_all_return(wedding: Wedding, party_id: Str) -> Bool {
+  (every table_id, table in wedding.tables {
+    wedding.guests.count((_, guest) => would_sit_at(guest, table_id, party_id)) <= table.seats
+  })
+    and (every _, pair in wedding.keep_apart {
+      if wedding.guests.get(pair.first) is some(first)
+          and wedding.guests.get(pair.second) is some(second)
+          and first.table_id is some(table_id) {
+        not (would_sit_at(first, table_id, party_id) and would_sit_at(second, table_id, party_id))
+      }
+    })
+}
+
+// Says that a member of the party gave up a seat by declining.
+spec fn gave_up_a_seat(wedding: Wedding, party_id: Str) -> Bool {
+  any _, guest in wedding.guests {
+    guest.party_id == party_id and guest.attendance is :declined and guest.table_id is not none
+  }
+}
+
 // Makes every member of the party awaited again. One who had declined returns to their table, so
 // the seating can stand in the way, as it can of a reply.
 pub fn Wedding.take_back_reply(edit self, party_id: Str) {
+  // Nothing is left of the party's answers.
+  claim if succeeds {
+    every _, guest in @guests {
+      if guest.party_id == party_id {
+        guest.attendance is :awaited and guest.dish_id is none and guest.allergies.is_empty()
+      }
+    }
+  }
+
+  // No other party's guest is touched. `Wedding` claims that nobody's place, name or table is.
+  claim every id, was in old @guests { was.party_id == party_id or @guests.get(id) == was }
+  claim identical(self, Wedding { ..old self, guests: @guests })
+
+  // It's refused only for good reason, and for the seating only if a member gave up a seat.
+  claim if not @parties.has(party_id) {
+    fails :no_such_party
+  } else if @are_meals_closed {
+    fails :meals_closed
+  } else if can_all_return(old self, party_id) {
+    succeeds
+  } else {
+    gave_up_a_seat(old self, party_id) and (fails :kept_apart or fails :table_full)
+  }
+
   if not @parties.has(party_id) { fail Refusal.no_such_party }
   @check_meals_are_open()
 
