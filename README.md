@@ -161,13 +161,13 @@ Replies and seating:
   or the quota is used up.
 - A guest who hasn't declined can be moved to any table that has a free seat and nobody they're kept
   from. Two seated guests can be swapped if neither's new table has someone they're kept from.
-- A list of moves is made whole or not at all, and changes nothing but the listed guests' tables. It's
-  accepted exactly when its guests and tables exist, each `from` is right, it seats nobody who has
-  declined, and its final seating breaks no rule and overfills no table. The `rules` or `tables` of
-  a refusal are just those that are in the way.
+- A list of moves is made whole or not at all, and changes nothing but the listed guests' tables.
+- A list that has no guest twice is accepted exactly when its guests and tables exist, each `from` is
+  right, it seats nobody who has declined, and its final seating breaks no rule and overfills no
+  table. A refusal's `rules` or `tables` are just those that are in the way.
 - A suggestion's moves are accepted by the plan that it was made for. They move only guests who have
   no table, and only to one that their group may use. Each group goes whole to one table, or is
-  listed as left out.
+  listed as left out. Keeping to the `parties` and `tables` that were asked for is only tested.
 - A group is left out only if no table that it may use would fit it once those moves are made.
 - Only a reply, or taking one back, changes a guest's attendance, dish or allergies. Their table
   changes only if they're moved or swapped or it's removed, and they leave the list only if they or
@@ -180,7 +180,8 @@ The order:
   allowed.
 - The held texts are exactly the dishes' names, and the allergies of those who are coming, that share
   a word with a guest's name. When meals close, the order has no such text unless that closing
-  allowed it. What counts as a word is only tested.
+  allowed it. Finding and comparing the words is only tested, and **misses some names,** such as the
+  one in "⚠️Ann: nuts". REVIEWS.md lists the known cases.
 - There's no order until meals are closed. It then has only dishes, their exact totals and the
   allergies of those who chose them. Everyone who's coming is counted, and each who has allergies
   gets exactly one plate, with all of them.
@@ -190,11 +191,14 @@ Who sees what:
 - A plan and a list of tokens are handed only to a token of their couple, an invitation only to its
   party, and an order only to that wedding's caterers and couple. None of those callers is refused,
   except for an order while meals are open.
-- An order depends only on its revision, the menu, and what's on the plates. Guests' names, parties,
-  seating, rules and the order of the guest list make no difference to it.
+- An order depends only on its revision, the menu, and the dishes and allergies of those who are
+  coming. It shows nothing of guests' names, parties, seating or rules, or of who was invited first,
+  unless someone typed that into an allergy or a dish's name.
 - An invitation depends only on the wedding's name, the menu, whether meals are closed, and the
-  party's own name, members and answers. So does the response to a party's reply, with one
-  exception: when a member who had declined accepts, it may be `ask_the_couple` (see NOTES.md).
+  party's own name, members and answers.
+- The response to a party's reply shows nothing more, unless a member who had declined accepts. That
+  may get `ask_the_couple`, and by trying other replies a party may work out that there's a keep-apart
+  rule.
 - Once a wedding has started, only its couple issues or revokes its tokens. Removing a party or a
   wedding removes all of its tokens. A token that's issued is stored with the role that it was given.
 
@@ -205,6 +209,9 @@ Who sees what:
 - They begin after a request has been read, and end before its response is written as JSON. The
   proofs of what an order or an invitation depends on, in src/privacy.stet, cover the record that's
   sent. That an invitation's record copies each answer faithfully is only tested.
+- "Accepted" means that the plan's rules allow it. A request can still be refused for its size, or with
+  429 for too many writes (see NOTES.md).
+- For the couple's edits, they say what becomes of the plan. That it's then saved is only tested.
 - They know a name only by its words on the guest list when meals close. An order that an earlier
   version closed is kept as it is.
 - The rules about edits cover each method of `Wedding`, including any that's added later. They
