@@ -67,3 +67,51 @@ could hurt a user.
   the retry of a write that was saved gets 429. Writes without a key still work.
 - **A removed wedding's names stay on disk for a while.** They were in the data folder as plain text
   just after `DELETE /wedding`.
+
+## 2027-01-06, of 6e358bf
+
+A second review of the same code, of what the first left out. Tried on the built server:
+- 15,000 random edits to 60 weddings, with removals, renames, resizing, lists of moves and closing.
+  After each, the plan, the order and a suggestion were compared with a separate model, and the plan
+  and its invitations were again after a restart.
+- README.md's commands, and a closed wedding of 2,000 guests that was saved by the build of 098d94e.
+- Null and repeated fields, control characters, odd paths, chunked bodies, and idempotency keys that
+  are very long or are reused for another request.
+- Revoking a token, or removing a party or a wedding, while its writes wait. Two tokens that revoke
+  each other at once, and inviting a party at the quota of tokens.
+- 1,000 reads or writes at once to one large wedding, while timing another.
+- The data folder replaced or removed while in use, a second server on it, a data file that can't
+  grow, and full memory. The files' modes, and tokens, names or allergies in the log.
+- Closing with 40,000 held allergies in Vietnamese, Greek or Korean.
+
+### Bugs
+
+None that's new. The code hasn't changed, so the three above are still open.
+
+### For the owner to decide
+
+Each was seen and could hurt a user, but an owner could fairly have accepted it. The worst is first.
+
+- **Rewording a held allergy can erase one that was just reported.** Ann has `["Ann: nuts"]`, which the
+  couple sees is held. Her party then sends `["Ann: nuts", "sesame"]`, and the couple, going by what
+  they saw, records `["nuts"]`. Both get 204, meals close, and the order has no sesame. Nobody is told.
+  The last reply wins, and a reply is the only way to reword. A stale list of moves, by contrast, is
+  refused.
+- **Meals close unwarned while a seated guest hasn't replied.** Ann accepts, and Bob is seated and
+  awaited. Closing gets 204, and the order has one meal. NOTES.md gives this rule.
+- **A stranger can slow or stop other weddings' writes,** since anyone may start ten weddings an hour.
+  README.md's test of crowding out is about just one.
+  - Nine weddings had 2,000 guests with 20 allergies each, of `Ann` and 32 letters such as `ᾂ`, and
+    each kept trying to close meals. Another wedding's reply went from 30 ms to a median of 1.3 s, and
+    at worst 5.8 s. Closing one of them took up to 900 ms, where README.md measured 350 ms.
+  - With `STET_MEMORY=128M`, 19 weddings that were filled as far as they'd go made another party's
+    reply get 500 `unsure`. The server was restarted after each nine, in place of waiting an hour.
+- **More names reach the caterer unwarned,** in texts that do have spaces. Some languages join a
+  particle or a title to the name: `김민수는 땅콩 알레르기` for 김민수, `花子さん: 卵` for 田中 花子, and
+  `לדנה יש אלרגיה` for דנה כהן. Nor is the full-width `Ａｎｎ: nuts` held for Ann Smith, or
+  `T.J.: nuts` for T.J. Smith.
+- **A `DELETE` ignores its body, so it can remove more than was meant.** `DELETE /parties/:id/reply`
+  with `{"guests": [{"id": BOB}]}` gets 204, and clears Ann's dish and allergies too. README.md's table
+  has `name` beside `DELETE /wedding`, but the wedding is removed even if that's another's name.
+- **A guest can work out when they were put on the list,** and so that they were a late choice. The
+  first 14 hex digits of their id in `GET /invitation` are that time, in microseconds since 1970.
