@@ -1047,6 +1047,38 @@ test "a name that races the closing isn't let through by another text's being al
   })
 }
 
+// ## Rewording an allergy
+
+// The Smiths are Ann Smith and Bob Smith, and the one dish is Trout.
+data Desk { couple: TestClient, smiths: Party, ann: Text, bob: Text, trout: Text }
+
+fn set_up_desk() -> Desk {
+  kim = start_wedding("kim")
+  (trout, smiths) = (add_dish(kim, "Trout"), invite(kim, "Smiths", ["Ann Smith", "Bob Smith"]))
+  Desk { couple: kim, smiths, ann: smiths.guests[0], bob: smiths.guests[1], trout }
+}
+
+fn Desk.record(self, answers: List<Says>) -> Reply {
+  @couple.post("/parties/{@smiths.id}/reply", reply_body(answers))
+}
+
+fn Desk.expect_allergies(self, anns: List<Text>, bobs: List<Text> = []) {
+  plan = @couple.get("/wedding")
+  expect plan.json_at("parties.0.guests.0.allergies") == json.encode(anns)
+  expect plan.json_at("parties.0.guests.1.allergies") == json.encode(bobs)
+}
+
+test "rewording an allergy doesn't erase one that was just reported" {
+  with_server(() => {
+    desk = set_up_desk()
+    Desk { smiths, ann, trout, .. } = desk
+    expect smiths.reply([accepts(ann, trout, ["Ann: nuts"])]).status() == 204
+    expect smiths.reply([accepts(ann, trout, ["Ann: nuts", "sesame"])]).status() == 204
+    expect is_refused(desk.record([accepts(ann, trout, ["nuts"])]), 409, "allergy_would_be_lost")
+    desk.expect_allergies(["Ann: nuts", "sesame"])
+  })
+}
+
 // ## Taking back a reply
 
 fn take_back(caller: TestClient, party_id: Str) -> Reply {
