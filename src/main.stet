@@ -27,6 +27,9 @@ claim never uses Wedding.reopen_meals except [meals.reopen]
 claim never uses Wedding.remove_rule except [seating.remove_rule]
 claim never uses Wedding.new except [State.start_wedding]
 
+// Only a party's own reply may replace allergies without listing them.
+claim never uses Wedding.reply except [State.reply, Wedding.record_reply]
+
 // All weddings share one store, so a write to any of them has to wait for that wedding's turn.
 claim before saved_state.Database.write(_, _, _, _) inside slots.run_when_free, weddings.start {
   true

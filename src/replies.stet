@@ -1,4 +1,4 @@
-// A party's reply, and taking it back.
+// A party's reply, the couple's record of one, and taking it back.
 part of wedding
 
 // One guest's part of a reply. A dish or allergies that are left out stay as they were, so that
@@ -143,6 +143,51 @@ pub fn Wedding.reply(edit self, party_id: Str, answers: Map<Text, Answer>) {
       and (every _, pair in @keep_apart { not pair.sits_together(proposed) }))
   @check_seating(proposed)
   @guests = proposed
+}
+
+// Says that each allergy that the answers would replace is kept, or is in its guest's `may_remove`.
+spec fn lists_what_it_removes(
+  wedding: Wedding,
+  answers: Map<Text, Answer>,
+  may_remove: Map<Text, List<Text>>,
+) -> Bool {
+  every id, answer in answers {
+    if wedding.guests.get(id) is some(guest) and answer.allergies is some(kept) {
+      every allergy in guest.allergies {
+        kept.has(allergy) or (may_remove.get(id) is some(listed) and listed.has(allergy))
+      }
+    }
+  }
+}
+
+// A reply that the couple records. The party may have reported an allergy since they last looked,
+// so it may remove only those in `may_remove`, which is keyed by guest.
+pub fn Wedding.record_reply(
+  edit self,
+  party_id: Str,
+  answers: Map<Text, Answer>,
+  may_remove: Map<Text, List<Text>>,
+) {
+  // Nobody loses an allergy that isn't listed for them.
+  claim every id, was in old @guests {
+    @guests.get(id) is some(now) and every allergy in was.allergies {
+      now.allergies.has(allergy) or (may_remove.get(id) is some(listed) and listed.has(allergy))
+    }
+  }
+
+  // It's stored just as the party's own would be, so the list itself removes nothing.
+  claim if succeeds {
+    every id, was in old @guests {
+      @guests.get(id) == if answers.get(id) is some(answer) { was.after(answer) } else { was }
+    }
+  }
+
+  // That's the one reason to refuse it that the party's own reply lacks, and it comes last.
+  spec is_fair = is_valid_reply(old self, party_id, answers) and fits_the_seating(old self, answers)
+  claim succeeds == (is_fair and lists_what_it_removes(old self, answers, may_remove))
+  claim if fails { (fails :allergy_would_be_lost) == is_fair }
+
+  @reply(party_id, answers)
 }
 
 // Says that the guest would sit at the table if all of this party were awaited.

@@ -116,7 +116,7 @@ pub type Wedding {
     every id, _ in old @guests { @guests.has(id) }
   }
   // Only a reply, or taking one back, changes whether a guest is coming, their dish or allergies.
-  claim every method except [reply, take_back_reply] {
+  claim every method except [reply, record_reply, take_back_reply] {
     every id, was in old @guests {
       if @guests.get(id) is some(now) {
         now.attendance == was.attendance

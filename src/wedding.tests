@@ -6,13 +6,14 @@ type GuestNumber = Int where 0 <= it <= 3
 type ZeroOrOne = Int where 0 <= it <= 1
 type FewSeats = Int where 1 <= it <= 3
 
-type Avoids = nothing | nuts | egg_and_soy
+type Avoids = nothing | nuts | egg_and_soy | soy_and_nuts
 
 fn Avoids.allergies(self) -> Allergies {
   match self {
     :nothing => []
     :nuts => ["nuts"]
     :egg_and_soy => ["egg", "soy"]
+    :soy_and_nuts => ["soy", "nuts", "soy"]
   }
 }
 
@@ -28,6 +29,7 @@ type Step =
   | move_many(List<Listed>)              // A guest's last move replaces any others.
   | reply(ZeroOrOne, GuestNumber, Said)  // by a party, for a guest who may not be its own
   | reply_for_both(ZeroOrOne, Said, Said)
+  | record(ZeroOrOne, GuestNumber, Said, Avoids)  // by the couple, with what they may remove
   | take_back_reply(ZeroOrOne)
   | add_rule(GuestNumber, GuestNumber)
   | remove_rule(GuestNumber, GuestNumber)
@@ -118,6 +120,11 @@ fn Model.after(self, step: Step) -> Model? {
       if not next.hear(party, party * 2, first) { return none }
       if not next.hear(party, party * 2 + 1, second) { return none }
     }
+    :record(party, n, said, may_remove) => {
+      if not next.hear(party, n, said) { return none }
+      accounted_for = next.people[n].avoids.allergies() + may_remove.allergies()
+      if @people[n].avoids.allergies().any(had => not accounted_for.has(had)) { return none }
+    }
     :take_back_reply(party) => {
       if @is_closed or not @parties.has(party) { return none }
       for n, person in @people {
@@ -206,6 +213,11 @@ fn take_step(edit wedding: Wedding, step: Step, new_id: Str) {
       ("{party * 2}", first.answer()),
       ("{party * 2 + 1}", second.answer()),
     ]))
+    :record(party, n, said, may_remove) => {
+      listed: List<Text> = may_remove.allergies().map(allergy => "{allergy}")
+      answers = Map.of_pairs([("{n}", said.answer())])
+      wedding.record_reply("{party}", answers, Map.of_pairs([("{n}", listed)]))
+    }
     :take_back_reply(party) => wedding.take_back_reply("{party}")
     :add_rule(a, b) => wedding.add_rule(new_id, Pair { first: "{a}", second: "{b}" })
     :remove_rule(a, b) => {

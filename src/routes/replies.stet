@@ -87,10 +87,37 @@ fn reply(caller: SignedIn<Text>, request: Request, new: NewReply) -> Response {
   })
 }
 
-// The couple records a reply that came by post or by phone.
-fn reply_for_party(caller: SignedIn<Text>, request: Request, id: Str, new: NewReply) -> Response {
+data RecordedAnswer is Json {
+  id: Text,
+  attending: Bool,
+  dish: Text? = none,
+  allergies: Allergies? = none,
+  may_remove: List<Text>? = none,
+}
+
+data RecordedReply is Json { guests: List<RecordedAnswer> }
+
+fn RecordedReply.answers(self) -> Map<Text, Answer> {
+  guests = @guests.map(guest => NewAnswer {
+    id: guest.id,
+    attending: guest.attending,
+    dish: guest.dish,
+    allergies: guest.allergies,
+  })
+
+  NewReply { guests }.answers()
+}
+
+// The couple records a reply that came by post or by phone, or rewords an allergy.
+fn reply_for_party(
+  caller: SignedIn<Text>,
+  request: Request,
+  id: Str,
+  new: RecordedReply,
+) -> Response {
   answers = new.answers()
-  plan.change(caller, request, wedding => wedding.reply(id, answers))
+  may_remove = Map.of(new.guests, guest => (copy guest.id, copy guest.may_remove else []))
+  plan.change(caller, request, wedding => wedding.record_reply(id, answers, may_remove))
 }
 
 fn take_back_reply(caller: SignedIn<Text>, request: Request, id: Str) -> Response {
