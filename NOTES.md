@@ -30,6 +30,8 @@
 14. Once a party's reply has been taken back, each of its members is awaited, with no dish and no
     allergies.
 15. Taking back a reply changes nothing about any other party's guests.
+16. A reply that the couple records never erases an allergy that it doesn't list in that guest's
+    `may_remove`.
 
 ## Other rules
 - A guest who declines gives up their seat, but the plan remembers their table, and they return to
@@ -42,7 +44,8 @@
 - A full table and a keep-apart rule both get `ask_the_couple`. A party may still get a hint of which
   it was, by trying again while its other members decline.
 - A reply is accepted or refused whole. Members, dishes and allergies that it leaves out stay as
-  they were, and `"allergies": []` clears them. It may accept before a dish is chosen.
+  they were, and `"allergies": []` clears them, subject to rule 16. It may accept before a dish is
+  chosen. A party's own reply takes no `may_remove`, and gets 400 for one.
 - Taking back a reply is accepted or refused whole. If it would both break a rule and overfill a
   table, it gets `kept_apart`.
 - Allergies are free text. Words are split at spaces, punctuation and symbols, and compared without

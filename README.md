@@ -61,7 +61,7 @@ request is about. A token is shown only once, so issue a spare for the couple.
 | Couple | `GET /meals/names` | | Lists the held `texts`, and the `dishes` and `guests` that have one |
 | Couple | `POST /meals/close` | `allow?` (texts), or no body | Closes replies and the menu, if every held text is allowed |
 | Couple | `POST /meals/reopen` | | Reopens them |
-| Couple | `POST /parties/:id/reply` | as below | Records a reply that came by post or phone |
+| Couple | `POST /parties/:id/reply` | as below, each guest also with `may_remove?` (texts) | Records a reply that came by post or phone, or rewords an allergy |
 | Couple | `DELETE /parties/:id/reply` | | Takes back all of that party's answers |
 | Party | `GET /invitation` | | Shows the menu, and its own members and their answers |
 | Party | `POST /invitation/reply` | `guests`, each with `id`, `attending`, `dish?`, `allergies?` | Replies for some or all of its members |
@@ -70,6 +70,21 @@ request is about. A token is shown only once, so issue a spare for the couple.
 Adding something gets 201 and its `id`, and any other write gets 204. A refusal changes nothing, and
 looks like `{"error": "kept_apart", "message": "…"}`. src/refusal.stet lists the plan's refusals. To
 retry a write safely, send an `Idempotency-Key` header. NOTES.md has the finer rules and the quotas.
+
+## Recording a reply
+
+A reply's `allergies` replace those that the guest has, and their party may have added one since the
+couple last looked. So in `POST /parties/:id/reply`, **each allergy that a guest would lose has to be
+in that guest's `may_remove`,** byte for byte:
+
+```json
+{"guests": [{"id": "…", "attending": true, "allergies": ["nuts"], "may_remove": ["Ann: nuts"]}]}
+```
+
+Otherwise the whole reply gets 409 `allergy_would_be_lost`, if nothing else is wrong with it. Read the
+allergies again, and keep or list each. A missing or null list is empty. Its order, repeats and other
+entries don't matter, and it removes nothing itself. A party's own reply, and taking one back, need
+no list.
 
 ## Taking back a reply
 
@@ -151,6 +166,9 @@ Replies and seating:
 - While meals are open, a party's reply for its own members, with dishes from the menu, is accepted
   and stored as written, whatever its allergies say and whatever anyone is called. The one exception
   is when a guest who had declined returns to a table that's full or has someone they're kept from.
+- A reply that the couple records never erases an allergy that isn't in that guest's `may_remove`.
+  Apart from that, it's accepted and stored just as the party's own would be, and it gets
+  `allergy_would_be_lost` only if nothing else is wrong with it.
 - Once a party's reply has been taken back, each of its members is awaited, with no dish and no
   allergies. Nothing else in the plan changes, for them or for any other party's guests.
 - While meals are open, any party's reply can be taken back, unless a member who had declined would

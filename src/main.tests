@@ -194,6 +194,7 @@ data Says is json.Json {
   attending: Bool,
   dish: Text? = none,
   allergies: List<Text>? = none,
+  may_remove: List<Text>? = none,
 }
 
 fn reply_body(answers: List<Says>) -> Text { json.object().put("guests", answers).finish() }
@@ -202,8 +203,13 @@ fn Party.reply(self, answers: List<Says>) -> Reply {
   @client.post("/invitation/reply", reply_body(answers))
 }
 
-fn accepts(id: Str, dish: Text? = none, allergies: List<Text>? = none) -> Says {
-  Says { id, attending: true, dish, allergies }
+fn accepts(
+  id: Str,
+  dish: Text? = none,
+  allergies: List<Text>? = none,
+  may_remove: List<Text>? = none,
+) -> Says {
+  Says { id, attending: true, dish, allergies, may_remove }
 }
 
 fn declines(id: Str) -> Says { Says { id, attending: false } }
@@ -820,7 +826,7 @@ test "a caterer isn't shown a name that was given later, is another party's or i
     expect start_wedding("max").get("/meals/names").body == held_report([], [], [])
     expect is_refused(cook.get("/meals/names"), 403, "wrong_role")
 
-    reworded = reply_body([accepts(guest, dish, ["nuts"])])
+    reworded = reply_body([accepts(guest, dish, ["nuts"], may_remove: [allergy])])
     expect kim.post("/parties/{smiths.id}/reply", reworded).status() == 204
     expect kim.patch("/dishes/{dish}", named("Vegan plate")).status() == 204
     expect kim.post("/meals/close", "").status() == 204
@@ -844,7 +850,10 @@ test "a first name alone is held, as a whole allergy, from another party or in a
     expect is_refused(close_allowing(kim, ["Ann"]), 409, "name_in_order")
     expect is_refused(cook.get("/order"), 403, "meals_open")
 
-    reworded = [accepts(ann, allergies: ["nuts"]), accepts(bob, allergies: ["gluten"])]
+    reworded = [
+      accepts(ann, allergies: ["nuts"], may_remove: ["Ann"]),
+      accepts(bob, allergies: ["gluten"], may_remove: ["gluten, same as Di"]),
+    ]
     expect kim.post("/parties/{smiths.id}/reply", reply_body(reworded)).status() == 204
     expect kim.patch("/dishes/{vegan}", named("Vegan plate")).status() == 204
     expect kim.get("/meals/names").body == held_report([], [], [])
@@ -1074,7 +1083,117 @@ test "rewording an allergy doesn't erase one that was just reported" {
     Desk { smiths, ann, trout, .. } = desk
     expect smiths.reply([accepts(ann, trout, ["Ann: nuts"])]).status() == 204
     expect smiths.reply([accepts(ann, trout, ["Ann: nuts", "sesame"])]).status() == 204
-    expect is_refused(desk.record([accepts(ann, trout, ["nuts"])]), 409, "allergy_would_be_lost")
+    stale_lists: List<List<Text>?> = [
+      none,
+      ["Ann: nuts"],
+      ["Ann: nuts", "Sesame"],
+      ["Ann: nuts", "sesame\u{200e}"],
+    ]
+    for may_remove in stale_lists {
+      refused = desk.record([accepts(ann, trout, ["nuts"], may_remove)])
+      expect is_refused(refused, 409, "allergy_would_be_lost")
+      expect refused.contains("Read the allergies again")
+      desk.expect_allergies(["Ann: nuts", "sesame"])
+    }
+
+    reworded = accepts(ann, trout, ["nuts", "sesame"], may_remove: ["Ann: nuts"])
+    for _ in 0..2 { expect desk.record([reworded]).status() == 204 }
+    expect desk.couple.post("/meals/close", "").status() == 204
+    expect desk.couple.get("/order").json_at("dishes.0.allergies") == `[["nuts","sesame"]]`
+  })
+}
+
+test "may_remove removes nothing itself, and order, repeats and other entries don't matter" {
+  with_server(() => {
+    desk = set_up_desk()
+    Desk { smiths, ann, trout, .. } = desk
+    expect smiths.reply([accepts(ann, trout, ["nuts", "egg", "nuts"])]).status() == 204
+    expect desk.record([accepts(ann, trout, ["egg", "soy", "nuts"])]).status() == 204
+    expect desk.record([Says { ..declines(ann), may_remove: ["soy"] }]).status() == 204
+    odd: List<Text> = ["", "x".repeat(101)] + List.filled(21, "egg")
+    expect desk.record([accepts(ann, trout, may_remove: odd)]).status() == 204
+    desk.expect_allergies(["egg", "soy", "nuts"])
+
+    cleared = accepts(ann, trout, [], may_remove: ["nuts", "fish", "soy", "egg"])
+    expect desk.record([cleared]).status() == 204
+    desk.expect_allergies([])
+  })
+}
+
+test "may_remove is for one guest, and neither a party's own reply nor taking one back needs it" {
+  with_server(() => {
+    desk = set_up_desk()
+    Desk { couple, smiths, ann, bob, trout } = desk
+    expect smiths.reply([accepts(ann, trout, ["nuts"]), accepts(bob, trout, ["egg"])]).status()
+      == 204
+    cleared = [accepts(ann, trout, [], may_remove: ["nuts", "egg"]), accepts(bob, trout, [])]
+    expect is_refused(desk.record(cleared), 409, "allergy_would_be_lost")
+    expect couple.post("/meals/close", "").status() == 204
+    expect is_refused(desk.record(cleared), 409, "meals_closed")
+    desk.expect_allergies(["nuts"], ["egg"])
+
+    expect couple.post("/meals/reopen", "").status() == 204
+    expect smiths.reply([accepts(bob, trout, [])]).status() == 204
+    desk.expect_allergies(["nuts"], [])
+    expect take_back(couple, smiths.id).status() == 204
+    desk.expect_allergies([], [])
+  })
+}
+
+test "may_remove is a list of texts or null, and only the couple's reply has it" {
+  with_server(() => {
+    Desk { couple, smiths, ann, trout, .. } = set_up_desk()
+    expect smiths.reply([accepts(ann, trout, ["nuts"])]).status() == 204
+    (path, body) = ("/parties/{smiths.id}/reply", reply_body([accepts(ann, trout, [], ["nuts"])]))
+    with_null = couple.post(path, body.replace(`["nuts"]`, "null"))
+    expect is_refused(with_null, 409, "allergy_would_be_lost")
+    for wrong in [`"nuts"`, `[1]`, `[null]`] {
+      expect couple.post(path, body.replace(`["nuts"]`, wrong)).status() == 400
+    }
+
+    expect smiths.client.post("/invitation/reply", body).status() == 400
+  })
+}
+
+test "every other refusal of a reply comes before a lost allergy" {
+  with_server(() => {
+    Feud { couple, smiths, ann, bob, di, tables, .. } = set_up_feud()
+    expect smiths.reply([declines(ann), accepts(bob, allergies: ["nuts"])]).status() == 204
+    (path, losing) = ("/parties/{smiths.id}/reply", accepts(bob, allergies: []))
+    expect is_refused(smiths.client.post(path, reply_body([losing])), 403, "wrong_role")
+    expect is_refused(couple.post("/parties/x/reply", reply_body([losing])), 404, "no_such_party")
+
+    expect seat(couple, di, tables[0]).status() == 204
+    for (other, status, code) in [
+      (accepts(bob), 400, "listed_twice"),
+      (accepts(di), 422, "not_in_party"),
+      (accepts(ann, "x"), 422, "not_on_menu"),
+      (accepts(ann), 409, "kept_apart"),
+    ] {
+      expect is_refused(couple.post(path, reply_body([losing, other])), status, code)
+    }
+
+    expect seat(couple, di, tables[1]).status() == 204
+    expect couple.patch("/tables/{tables[0]}", `{"seats":1}`).status() == 204
+    expect is_refused(couple.post(path, reply_body([losing, accepts(ann)])), 409, "table_full")
+  })
+}
+
+test "an allergy that races a rewording is kept, whichever comes first" {
+  with_server(() => {
+    desk = set_up_desk()
+    Desk { smiths, ann, trout, .. } = desk
+    expect smiths.reply([accepts(ann, trout, ["Ann: nuts"])]).status() == 204
+    (reported, reworded) = simulate(
+      only: [],
+      () => tasks.all(
+        () => smiths.reply([accepts(ann, trout, ["Ann: nuts", "sesame"])]),
+        () => desk.record([accepts(ann, trout, ["nuts"], may_remove: ["Ann: nuts"])]),
+      ),
+    )
+
+    expect reported.status() == 204
+    expect reworded.status() == 204 or is_refused(reworded, 409, "allergy_would_be_lost")
     desk.expect_allergies(["Ann: nuts", "sesame"])
   })
 }
@@ -1153,7 +1272,10 @@ test "taking back a reply clears a decline and its allergies, and a text that wa
   with_server(() => {
     Replied { couple, joneses, .. } = set_up_replies()
     (cy, di) = (joneses.guests[0], joneses.guests[1])
-    card = [Says { ..declines(di), allergies: ["soy"] }, accepts(cy, allergies: ["same as Ann"])]
+    card = [
+      Says { ..declines(di), allergies: ["soy"] },
+      accepts(cy, allergies: ["same as Ann"], may_remove: ["egg"]),
+    ]
     expect couple.post("/parties/{joneses.id}/reply", reply_body(card)).status() == 204
     expect couple.get("/meals/names").body == held_report([], [cy], ["same as Ann"])
 

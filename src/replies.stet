@@ -187,7 +187,24 @@ pub fn Wedding.record_reply(
   claim succeeds == (is_fair and lists_what_it_removes(old self, answers, may_remove))
   claim if fails { (fails :allergy_would_be_lost) == is_fair }
 
+  loses_one = answers.any((id, answer) => {
+    @guests.get(id) is some(guest)
+      and guest.would_lose_an_allergy(answer, may_remove.get(id) else [])
+  })
+
+  if loses_one {
+    // Any other refusal comes first, so try the reply on a copy.
+    var trial = copy self
+    trial.reply(party_id, answers)
+    fail Refusal.allergy_would_be_lost
+  }
+
   @reply(party_id, answers)
+}
+
+fn Guest.would_lose_an_allergy(self, answer: Answer, may_remove: [Text]) -> Bool {
+  kept = answer.allergies else return false
+  @allergies.any(allergy => not kept.has(allergy) and not may_remove.has(allergy))
 }
 
 // Says that the guest would sit at the table if all of this party were awaited.
