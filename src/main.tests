@@ -1198,6 +1198,58 @@ test "an allergy that races a rewording is kept, whichever comes first" {
   })
 }
 
+// ## Ways of writing a name
+
+// Returns whether the allergy is held in a wedding whose one guest has it.
+fn is_held(name: Str, allergy: Str) -> Bool {
+  kim = start_wedding("kim")
+  party = invite(kim, "Party", [name])
+  expect party.reply([accepts(party.guests[0], add_dish(kim, "Trout"), [allergy])]).status() == 204
+  expect kim.get("/wedding").text_at("parties.0.guests.0.name") == name
+
+  (report, closing) = (kim.get("/meals/names"), kim.post("/meals/close", ""))
+  if closing.status() == 204 {
+    expect report.body == held_report([], [], [])
+    return false
+  }
+
+  expect is_refused(closing, 409, "name_in_order")
+  expect report.body == held_report([], party.guests, [allergy])
+  true
+}
+
+test "a name is held whatever invisible characters are in it or beside it" {
+  (name, allergy, expected) = each(
+    ("Ann Smith", "\u{26a0}\u{fe0f}Ann: nuts", true),
+    ("Ann Smith", "@\u{2068}Ann Smith\u{2069} nuts", true),
+    ("Ann Smith", "\u{200e}Ann: nuts", true),
+    ("Ann Smith", "Ann\u{200b}: nuts", true),
+    ("Ann Smith", "Smi\u{ad}th: nuts", true),
+    ("\u{202a}Ann Smith\u{202c}", "Ann: nuts", true),
+    ("\u{feff}Ann Smith", "Ann: nuts", true),
+    ("Ann D\u{200e} \u{2764}\u{fe0f}", "vitamin D", false),
+    ("Ann D\u{200e} \u{2764}\u{fe0f}", "\u{26a0}\u{fe0f} nuts", false),
+  )
+
+  with_server(() => { expect is_held(name, allergy) == expected })
+}
+
+test "a text with an invisible character is listed, allowed and ordered as written" {
+  with_server(() => {
+    Desk { couple, smiths, ann, trout, .. } = set_up_desk()
+    (dish, allergy) = ("Pie for \u{200e}Ann", "\u{200e}Ann: nuts")
+    pie = add_dish(couple, dish)
+    expect couple.get("/meals/names").body == held_report([pie], [], [dish])
+    expect is_refused(couple.post("/meals/close", ""), 409, "name_in_order")
+    expect couple.delete("/dishes/{pie}").status() == 204
+
+    expect smiths.reply([accepts(ann, trout, [allergy])]).status() == 204
+    expect is_refused(close_allowing(couple, ["Ann: nuts"]), 409, "name_in_order")
+    expect close_allowing(couple, [allergy]).status() == 204
+    expect couple.get("/order").text_at("dishes.0.allergies.0.0") == allergy
+  })
+}
+
 // ## Taking back a reply
 
 fn take_back(caller: TestClient, party_id: Str) -> Reply {
