@@ -32,6 +32,7 @@
 15. Taking back a reply changes nothing about any other party's guests.
 16. A reply that the couple records never erases an allergy that it doesn't list in that guest's
     `may_remove`.
+17. Adding invisible characters to a name or a text never changes whether that text is held.
 
 ## Other rules
 - A guest who declines gives up their seat, but the plan remembers their table, and they return to

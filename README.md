@@ -198,8 +198,9 @@ The order:
   allowed.
 - The held texts are exactly the dishes' names, and the allergies of those who are coming, that share
   a word with a guest's name. When meals close, the order has no such text unless that closing
-  allowed it. Finding and comparing the words is only tested, and **misses some names,** such as the
-  one in "⚠️Ann: nuts". REVIEWS.md lists the known cases.
+  allowed it.
+- Invisible characters in a name or a text never change whether the two share a word. The rest of
+  finding and comparing words is only tested, and **misses some names** (see "Names in the order").
 - There's no order until meals are closed. It then has only dishes, their exact totals and the
   allergies of those who chose them. Everyone who's coming is counted, and each who has allergies
   gets exactly one plate, with all of them.

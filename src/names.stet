@@ -4,7 +4,9 @@
 import unicode
 
 fn words(text: Str) -> List<Text> {
-  key = unicode.name_key(text)
+  // These go first, since one between a letter and its accent would keep the two from combining.
+  visible = Text.from_chars(text.char_list().filter(c => not unicode.is_default_ignorable(c)))
+  key = unicode.name_key(visible)
   unicode
     .split_where(key, c => c.is_space() or unicode.is_punctuation_or_symbol(c))
     .filter_map(word => if word.is_empty() { none } else { some(copy word) })
@@ -25,6 +27,14 @@ fn name_words(name: Str) -> List<Text> {
 // Says that a word of the text is a word of the name.
 pub spec fn mentions(text: Str, name: Str) -> Bool {
   any word in words(text) { name_words(name).has(word) }
+}
+
+// Invisible characters make no difference to a text, or to a name.
+pub proof fn invisible_characters_are_ignored(a: Str, b: Str, other: Str) {
+  require a.char_list().filter(c => not unicode.is_default_ignorable(c))
+    == b.char_list().filter(c => not unicode.is_default_ignorable(c))
+  claim mentions(a, other) == mentions(b, other)
+  claim mentions(other, a) == mentions(other, b)
 }
 
 pub type Names { words: Set<Text> = Set() }

@@ -644,20 +644,22 @@ test "another party's first name is held, but not in an allergy that isn't in th
 // ## Held texts
 
 // Names, dishes and allergies are all made of these, so they often share a word.
-table Word | written: Str | as_name: Text? {
-  ann      | "Ann"        | "ann"
-  loud_ann | "ANN"        | "ann"
-  white    | "white"      | "white"
-  zoe      | "Zoë"        | "zoe"
-  zoe_too  | "Zoe\u{308}" | "zoe"
-  annatto  | "annatto"    | "annatto"
-  elan     | "Élan"       | "elan"
-  initial  | "D"          | none
-  number   | "10"         | none
-  common   | "One"        | none
+table Word   | written: Str                | as_name: Text? {
+  ann        | "Ann"                       | "ann"
+  loud_ann   | "ANN"                       | "ann"
+  pasted_ann | "\u{202a}A\u{ad}nn\u{202c}" | "ann"
+  white      | "white"                     | "white"
+  zoe        | "Zoë"                       | "zoe"
+  zoe_too    | "Zoe\u{308}"                | "zoe"
+  annatto    | "annatto"                   | "annatto"
+  elan       | "Élan"                      | "elan"
+  initial    | "D"                         | none
+  pasted_d   | "D\u{200e}"                 | none
+  number     | "10"                        | none
+  common     | "One"                       | none
 }
 
-type Gap = space | comma | apostrophe
+type Gap = space | comma | apostrophe | emoji
 data Phrase { first: Word, gap: Gap, second: Word? }
 
 fn Phrase.text(self) -> Text {
@@ -666,6 +668,7 @@ fn Phrase.text(self) -> Text {
     :space => " "
     :comma => ", "
     :apostrophe => "’"
+    :emoji => "\u{26a0}\u{fe0f}"
   }
 
   "{@first.written}{gap}{second.written}"
