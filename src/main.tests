@@ -1250,6 +1250,21 @@ test "a text with an invisible character is listed, allowed and ordered as writt
   })
 }
 
+test "a Turkish name is held in another case, and other accents still count" {
+  (name, allergy, expected) = each(
+    ("Aylin Yılmaz", "AYLİN YILMAZ: nuts", true),
+    ("Ayşe YILMAZ", "Yılmaz: nuts", true),
+    ("Iris", "IRIS: nuts", true),
+    ("İpek", "ipek: nuts", true),
+    ("İpek", "IPEK: nuts", true),
+    ("İpek", "i\u{307}pek: nuts", true),
+    ("Zoë", "Zoe: nuts", false),
+    ("Inés", "Ines: nuts", false),
+  )
+
+  with_server(() => { expect is_held(name, allergy) == expected })
+}
+
 // ## Taking back a reply
 
 fn take_back(caller: TestClient, party_id: Str) -> Reply {
