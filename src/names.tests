@@ -72,3 +72,56 @@ test "food that shares a word with a name is spotted too, unless it's a common w
     .appear_in(each("Ginger chicken", "Granny Smith apples", "Olive and rice salad"))
   expect not guest_list().appear_in("Soup plus one side")
 }
+
+fn is_spotted(name: Str, text: Str) -> Bool {
+  var names = Names()
+  names.add(name)
+  names.appear_in(text)
+}
+
+test "every letter that has another case is spotted in it" {
+  for code in 0..=0x1ffff {
+    letter = Char.of(u32(code)) else continue
+    if not unicode.is_letter(letter) { continue }
+    if not unicode.is_lower(letter) and not unicode.is_upper(letter) { continue }
+    name = "a{letter}a"
+    expect is_spotted(name, unicode.upper(name)) and is_spotted(name, unicode.lower(name))
+  }
+}
+
+table Letter       | written: Str | counts_as: Str {
+  small_i          | "i"          | "i"
+  capital_i        | "I"          | "i"
+  dotless_i        | "ı"          | "i"
+  dotted_capital_i | "İ"          | "i"
+  dotted_small_i   | "i\u{307}"   | "i"
+  small_z          | "z"          | "z"
+  capital_z        | "Z"          | "z"
+  dotted_z         | "Ż"          | "ż"
+}
+
+// Normalizing puts an accent that's below a letter before its dot, and one that's above after it.
+table Accent | written: Str {
+  plain      | ""
+  acute      | "\u{301}"
+  dot_below  | "\u{323}"
+}
+
+test "two spellings match just if their letters and accents do, with every i as one letter" {
+  (ours, theirs) = (each(Letter.all), each(Letter.all))
+  for our_accent in Accent.all {
+    for their_accent in Accent.all {
+      name = "Li{ours.written}{our_accent.written}a"
+      text = "Li{theirs.written}{their_accent.written}a"
+      for form in [copy text, unicode.nfc(text), unicode.nfd(text)] {
+        expect is_spotted(name, form)
+          == (ours.counts_as == theirs.counts_as and our_accent == their_accent)
+      }
+    }
+  }
+}
+
+test "a letter by itself is an initial, with or without its dot" {
+  initial = each(Letter.all).written
+  expect not is_spotted("Ann {initial}. Smith", "type {initial}")
+}
