@@ -50,8 +50,8 @@
 - Taking back a reply is accepted or refused whole. If it would both break a rule and overfill a
   table, it gets `kept_apart`.
 - Allergies are free text. Words are split at spaces, punctuation and symbols, and compared without
-  regard to case. Accents count. The common words that aren't names are: and, for, of, the, to,
-  with, plus, one, baby, child and guest.
+  regard to case. Accents count, except for a dot above an i. The common words that aren't names
+  are: and, for, of, the, to, with, plus, one, baby, child and guest.
 - `GET /meals/names` lists what's held now, even if meals are closed and it was allowed.
 - Closing meals that are already closed changes nothing, whatever is held. A missing dish is
   reported before a held text. A body with any field but `allow` gets 400.

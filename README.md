@@ -152,6 +152,9 @@ call $couple GET /meals/names
 call $couple POST /meals/close '{"allow": ["egg white"]}'
 ```
 
+Words are found, in names and texts alike, as if invisible characters (those that Unicode calls default
+ignorable) weren't there. Case doesn't count, and I, i, İ and ı are one letter. Other accents do count.
+
 An allowed text reaches the caterer as written. `allow` counts for that one request, so send it again
 after reopening. Its other entries are ignored.
 

@@ -6,10 +6,30 @@ import unicode
 fn words(text: Str) -> List<Text> {
   // These go first, since one between a letter and its accent would keep the two from combining.
   visible = Text.from_chars(text.char_list().filter(c => not unicode.is_default_ignorable(c)))
-  key = unicode.name_key(visible)
+  key = comparison_key(visible)
   unicode
     .split_where(key, c => c.is_space() or unicode.is_punctuation_or_symbol(c))
     .filter_map(word => if word.is_empty() { none } else { some(copy word) })
+}
+
+// This is `unicode.name_key`, but with I, i, İ and ı as one letter. It doesn't start from that key,
+// since normalizing every allergy twice would slow the closing of a large wedding.
+fn comparison_key(text: Str) -> Text {
+  unicode.nfc(with_one_i(unicode.fold_full(unicode.nfd(text))))
+}
+
+// The text is folded and decomposed, so İ is an i with a combining dot among its accents.
+fn with_one_i(take text: Text) -> Text {
+  if not text.contains("ı") and not text.contains("\u{307}") { return text }
+
+  var unified = "", is_on_an_i = false
+  for c in text.chars {
+    is_on_an_i = c is 'i' | 'ı' or (is_on_an_i and unicode.category(c) is :nonspacing_mark)
+    if is_on_an_i and c == '\u{307}' { continue }
+    unified.push_char(if c == 'ı' { 'i' } else { c })
+  }
+
+  unified
 }
 
 // A place may be described, as in "Friend of the bride" or "Ann's plus one". These of its words

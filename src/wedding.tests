@@ -653,8 +653,8 @@ table Word   | written: Str                | as_name: Text? {
   zoe_too    | "Zoe\u{308}"                | "zoe"
   annatto    | "annatto"                   | "annatto"
   elan       | "Élan"                      | "elan"
-  isik | "Işık" | "isik"
-  loud_isik | "IŞIK" | "isik"
+  isik       | "Işık"                      | "isik"
+  loud_isik  | "IŞIK"                      | "isik"
   initial    | "D"                         | none
   pasted_d   | "D\u{200e}"                 | none
   number     | "10"                        | none
