@@ -1265,6 +1265,20 @@ test "a Turkish name is held in another case, and other accents still count" {
   with_server(() => { expect is_held(name, allergy) == expected })
 }
 
+test "a single Han, kana or Hangul character is a name, and other single letters are initials" {
+  (name, allergy, expected) = each(
+    ("林 翼", "林 翼 nuts", true),
+    ("李 明", "李 明: nuts", true),
+    ("李 明", "明: nuts", true),
+    ("김 민", "민: 땅콩", true),
+    ("李 明", "李子", false),
+    ("Ann D. Smith", "vitamin D", false),
+    ("Анна В. Ли", "витамин В", false),
+  )
+
+  with_server(() => { expect is_held(name, allergy) == expected })
+}
+
 // ## Taking back a reply
 
 fn take_back(caller: TestClient, party_id: Str) -> Reply {
