@@ -125,3 +125,37 @@ test "a letter by itself is an initial, with or without its dot" {
   initial = each(Letter.all).written
   expect not is_spotted("Ann {initial}. Smith", "type {initial}")
 }
+
+// These are Unicode's blocks, so that they share nothing with the scripts that names.stet asks for.
+table Block          | first: u32 | last: u32 | has_words: Bool {
+  han                | 0x4e00     | 0x9fff    | true
+  han_extension_a    | 0x3400     | 0x4dbf    | true
+  han_extension_b    | 0x20000    | 0x2a6df   | true
+  han_compatibility  | 0xf900     | 0xfa6d    | true
+  hiragana           | 0x3041     | 0x3096    | true
+  katakana           | 0x30a1     | 0x30fa    | true
+  halfwidth_katakana | 0xff71     | 0xff9d    | true
+  hangul_syllables   | 0xac00     | 0xd7a3    | true
+  hangul_letters     | 0x3131     | 0x3163    | true
+  latin              | 0x41       | 0x5a      | false
+  accented_latin     | 0xc0       | 0xd6      | false
+  fullwidth_latin    | 0xff21     | 0xff3a    | false
+  greek              | 0x3b1      | 0x3c9     | false
+  cyrillic           | 0x400      | 0x45f     | false
+  hebrew             | 0x5d0      | 0x5ea     | false
+  arabic             | 0x621      | 0x63a     | false
+  devanagari         | 0x905      | 0x939     | false
+  thai               | 0xe01      | 0xe2e     | false
+  bopomofo           | 0x3105     | 0x312f    | false
+}
+
+test "each Han, kana or Hangul character is a word of a name, and each other letter an initial" {
+  block = each(Block.all)
+  for code in block.first..=block.last {
+    character = Char.of(code) else panic("no block has a surrogate")
+    text = "{character}: nuts"
+    for form in [copy text, unicode.nfd(text)] {
+      expect is_spotted("Ann {character}", form) == block.has_words
+    }
+  }
+}

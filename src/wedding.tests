@@ -655,6 +655,7 @@ table Word   | written: Str                | as_name: Text? {
   elan       | "Élan"                      | "elan"
   isik       | "Işık"                      | "isik"
   loud_isik  | "IŞIK"                      | "isik"
+  lin        | "林"                        | "lin"
   initial    | "D"                         | none
   pasted_d   | "D\u{200e}"                 | none
   number     | "10"                        | none
