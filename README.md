@@ -154,6 +154,7 @@ call $couple POST /meals/close '{"allow": ["egg white"]}'
 
 Words are found, in names and texts alike, as if invisible characters (those that Unicode calls default
 ignorable) weren't there. Case doesn't count, and I, i, İ and ı are one letter. Other accents do count.
+A single Han, kana or Hangul character is a word of a name, and any other single letter is an initial.
 
 An allowed text reaches the caterer as written. `allow` counts for that one request, so send it again
 after reopening. Its other entries are ignored.

@@ -40,8 +40,14 @@ const common_words: Set<Text> =
 // Initials are left out, or Ann D. Smith couldn't mention vitamin D.
 fn name_words(name: Str) -> List<Text> {
   words(name).filter(word => {
-    word.char_count() > 1 and not common_words.has(word) and word.to_u64() is none
+    not is_initial(word) and not common_words.has(word) and word.to_u64() is none
   })
+}
+
+// One Han, kana or Hangul character can be a whole name.
+fn is_initial(word: Str) -> Bool {
+  [letter] = word.char_list() else return false
+  unicode.script(letter) is not :han | :hiragana | :katakana | :hangul
 }
 
 // Says that a word of the text is a word of the name.
