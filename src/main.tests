@@ -1470,6 +1470,22 @@ test "whatever fails, a reply is taken back whole, and a late retry doesn't eras
   })
 }
 
+// ## A DELETE's body
+
+test "a DELETE that names one guest, or a wedding, is refused and removes nothing" {
+  with_server(() => {
+    Replied { couple, smiths, .. } = set_up_replies()
+    before = couple.get("/wedding").body
+    only_bob = "\{\"guests\":[\{\"id\":\"{smiths.guests[1]}\"}]}"
+    expect couple.call("DELETE", "/parties/{smiths.id}/reply", only_bob).status() == 400
+    for name in ["max", "kim"] {
+      expect couple.call("DELETE", "/wedding", named(name)).status() == 400
+    }
+
+    expect couple.get("/wedding").body == before
+  })
+}
+
 // ## Every route, and every failure
 
 // Makes one wedding, and passes through the states that random requests would seldom reach. No
