@@ -5,8 +5,8 @@ import server/access_test { Customer }
 import server/request_search
 import server/two_worlds
 import server/scenarios {
-  Reply, TestClient, anonymous, as_user, count_writes_containing, power_loss, set_disk_fault, start,
-  stored_rows, wait,
+  BodyType, Reply, TestClient, anonymous, as_user, count_writes_containing, power_loss,
+  served_routes, set_disk_fault, start, stored_rows, wait,
 }
 import ./wedding { Allergy }
 
@@ -1483,6 +1483,65 @@ test "a DELETE that names one guest, or a wedding, is refused and removes nothin
     }
 
     expect couple.get("/wedding").body == before
+  })
+}
+
+// Returns the couple, and a path for each DELETE route, in an order in which they all succeed.
+fn set_up_removals() -> (TestClient, List<Text>) {
+  Feud { couple, smiths, joneses, ann, bob, tables, rule, .. } = set_up_feud()
+  expect smiths.reply([accepts(ann, allergies: ["nuts"]), accepts(bob)]).status() == 204
+  removals: List<(Text, Text)> = [
+    ("/parties/:id/reply", smiths.id),
+    ("/guests/:id/seat", ann),
+    ("/keep-apart/:id", rule),
+    ("/tables/:id", tables[0]),
+    ("/dishes/:id", add_dish(couple, "Trout")),
+    ("/guests/:id", bob),
+    ("/parties/:id", joneses.id),
+    ("/tokens/:id", issue(couple, "caterer").text_at("id")),
+    ("/wedding", ""),
+  ]
+
+  // A new DELETE route has to be added above.
+  for (method, pattern) in served_routes() {
+    expect method != "DELETE" or removals.any(((listed, _)) => listed == pattern)
+  }
+
+  (couple, removals.map(((pattern, id)) => pattern.replace(":id", id)))
+}
+
+fn expect_no_delete_takes(bodies: [Text]) {
+  (couple, paths) = set_up_removals()
+  (plan, tokens) = (couple.get("/wedding").body, couple.get("/tokens").body)
+  for path in paths {
+    for body in bodies {
+      expect couple.call("DELETE", path, body).status() == 400
+      expect couple.call("DELETE", path, body, :form).status() == 400
+    }
+  }
+
+  expect couple.get("/wedding").body == plan and couple.get("/tokens").body == tokens
+}
+
+test "every DELETE refuses a body that says anything, JSON or not" {
+  bodies: List<Text> = [`{"x": 1}`, `{"x":null}`, `[]`, `null`, `{}{"x":1}`, `{`, "name=max", " "]
+  with_server(() => expect_no_delete_takes(bodies))
+}
+
+test "every DELETE refuses any JSON but an empty object" (sample: json.Sample) {
+  body = json.encode(sample.tree())
+  if body != `{}` { with_server(() => expect_no_delete_takes([body])) }
+}
+
+test "every DELETE works with no body, an empty one or an empty object, whatever its content type" {
+  (body, body_type) = (each("", `{}`, " \{ }\n"), each(BodyType.json, :form))
+  with_server(() => {
+    (couple, paths) = set_up_removals()
+    expect is_refused(couple.call("DELETE", "/dishes/x", body, body_type), 404, "no_such_dish")
+    for path in paths {
+      expect anonymous().call("DELETE", path, body, body_type).status() == 401
+      expect couple.call("DELETE", path, body, body_type).status() == 204
+    }
   })
 }
 
