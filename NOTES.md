@@ -33,6 +33,7 @@
 16. A reply that the couple records never erases an allergy that it doesn't list in that guest's
     `may_remove`.
 17. Adding invisible characters to a name or a text never changes whether that text is held.
+18. A `DELETE` whose body says anything changes nothing.
 
 ## Other rules
 - A guest who declines gives up their seat, but the plan remembers their table, and they return to

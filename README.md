@@ -43,29 +43,36 @@ request is about. A token is shown only once, so issue a spare for the couple.
 | Anyone | `POST /weddings` | `name` | Starts a wedding, and returns the couple's `token` |
 | Anyone | `GET /healthz` | | Says that the server is up |
 | Couple | `GET /wedding` | | Shows the menu, parties, replies, tables and rules |
-| Couple | `PATCH`, `DELETE /wedding` | `name` | Renames the wedding, or removes all of it |
+| Couple | `PATCH /wedding` | `name` | Renames the wedding |
+| Couple | `DELETE /wedding` | none | Removes all of the wedding |
 | Couple | `POST /tokens` | `role`, `label`, `party?` | Issues a token for a `couple`, a `party` or a `caterer` |
-| Couple | `GET /tokens`, `DELETE /tokens/:id` | | Lists tokens, or revokes one |
+| Couple | `GET /tokens` | | Lists tokens |
+| Couple | `DELETE /tokens/:id` | none | Revokes one |
 | Couple | `POST /parties` | `name`, `guests` (names) | Invites a party, and returns its `token` and its guests' ids |
 | Couple | `POST /parties/:id/guests` | `name` | Adds a named place |
 | Couple | `POST /dishes` | `name` | Adds a dish |
-| Couple | `PATCH`, `DELETE` of `/parties/:id`, `/guests/:id` or `/dishes/:id` | `name` | Renames or removes it |
+| Couple | `PATCH` of `/parties/:id`, `/guests/:id` or `/dishes/:id` | `name` | Renames it |
+| Couple | `DELETE` of `/parties/:id`, `/guests/:id` or `/dishes/:id` | none | Removes it |
 | Couple | `POST /tables` | `name`, `seats` | Adds a table |
-| Couple | `PATCH`, `DELETE /tables/:id` | `name?`, `seats?` | Changes or removes it |
-| Couple | `PUT`, `DELETE /guests/:id/seat` | `table` | Moves a guest, or takes their table away |
+| Couple | `PATCH /tables/:id` | `name?`, `seats?` | Changes it |
+| Couple | `DELETE /tables/:id` | none | Removes it |
+| Couple | `PUT /guests/:id/seat` | `table` | Moves a guest |
+| Couple | `DELETE /guests/:id/seat` | none | Takes their table away |
 | Couple | `POST /swaps` | `first`, `second` | Has two guests trade tables |
 | Couple | `POST /seating/suggest` | `parties?`, `tables?` (ids), `awaited?` | Proposes `moves`, lists the parties `left_out`, and changes nothing |
 | Couple | `POST /seating/moves` | `moves`, each with `guest`, `from?`, `to?` | Makes every move, or none |
 | Couple | `POST /keep-apart` | `first`, `second` | Keeps two guests at different tables |
-| Couple | `DELETE /keep-apart/:id` | | Removes that rule |
+| Couple | `DELETE /keep-apart/:id` | none | Removes that rule |
 | Couple | `GET /meals/names` | | Lists the held `texts`, and the `dishes` and `guests` that have one |
 | Couple | `POST /meals/close` | `allow?` (texts), or no body | Closes replies and the menu, if every held text is allowed |
 | Couple | `POST /meals/reopen` | | Reopens them |
 | Couple | `POST /parties/:id/reply` | as below, each guest also with `may_remove?` (texts) | Records a reply that came by post or phone, or rewords an allergy |
-| Couple | `DELETE /parties/:id/reply` | | Takes back all of that party's answers |
+| Couple | `DELETE /parties/:id/reply` | none | Takes back all of that party's answers |
 | Party | `GET /invitation` | | Shows the menu, and its own members and their answers |
 | Party | `POST /invitation/reply` | `guests`, each with `id`, `attending`, `dish?`, `allergies?` | Replies for some or all of its members |
 | Caterer, couple | `GET /order` | | Shows each dish's total, and a list of allergies for each plate that has any |
+
+**No `DELETE` takes a body.** Unless its body is missing, empty or `{}`, it gets 400 and changes nothing.
 
 Adding something gets 201 and its `id`, and any other write gets 204. A refusal changes nothing, and
 looks like `{"error": "kept_apart", "message": "…"}`. src/refusal.stet lists the plan's refusals. To
@@ -261,6 +268,8 @@ and that a keep-apart rule goes only in a change that does nothing else to the p
 - That no other response tells a party about seating or rules, a caterer about names, or either of
   them what's held. The server is run with and without a secret, and what they're sent is compared
   byte for byte.
+- That a `DELETE` whose body says anything is refused and changes nothing. `writes.save` checks that
+  on every call, and each `DELETE` route is tried with generated bodies.
 - Races, crashes, disk faults, and every route as every kind of caller, all in simulation.
 - That one wedding can't crowd out the rest. The compiler checks that a signed-in route calls
   `database.write` only through `writes.save`. That its turns and its quota of idempotency keys are

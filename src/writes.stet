@@ -1,5 +1,6 @@
 // How a signed-in caller's write reaches the store, which all weddings share.
 import error
+import json { Json }
 import server/http { Request, Response, SignedIn }
 import server/rate
 import server/saved_state
@@ -18,6 +19,14 @@ fn count_key(token_id: Str, token: Token) {
   rate.enforce(wedding_keys, token.wedding_id)
 }
 
+data NoFields is Json {}
+
+fn says_nothing(body: [u8]) -> Bool {
+  if body.is_empty() { return true }
+  _ = json.decode_strict<NoFields>(body) catch _ { return false }
+  true
+}
+
 // Use this in place of `database.write`. A large wedding is slow to save, so each wedding has just
 // one write in the store's queue, and its others wait here.
 pub inline fn save(
@@ -28,6 +37,12 @@ pub inline fn save(
   // The store keeps a write's idempotency key, so a write that has one is counted first.
   claim before saved_state.Database.write(_, _, _, _) {
     Request.header returned none or rate.enforce returned _
+  }
+
+  // No DELETE reads its body, so one that said anything could remove more than was meant. That's
+  // checked here, and not as each handler's input, so that a new route can't leave it out.
+  if request.method == "DELETE" and not says_nothing(request.any_sent().body()) {
+    fail error.bad_request("A DELETE takes no body. Its path says what it removes.")
   }
 
   token = database.state().token_of(caller)
