@@ -27,8 +27,9 @@ def call(token, method, path, body=None, refusal=None):
     headers = {"content-type": "application/json"}
     if token:
         headers["authorization"] = f"Bearer {token}"
+    sent = None if body is None else json.dumps(body, ensure_ascii=False).encode()
     began = time.monotonic()
-    connection.request(method, path, None if body is None else json.dumps(body), headers)
+    connection.request(method, path, sent, headers)
     response = connection.getresponse()
     text = response.read()
     route = method + " " + "/".join(":id" if len(part) > 20 else part for part in path.split("/"))
@@ -41,8 +42,8 @@ def call(token, method, path, body=None, refusal=None):
     return reply
 
 
-def longest(word, size=200):
-    return word.ljust(size, "x")
+def longest(word, size=200, filler="x"):
+    return word + filler * ((size - len(word.encode())) // len(filler.encode()))
 
 
 def moves(before, after):
@@ -121,10 +122,36 @@ try:
     call(couple, "POST", "/meals/close", {"allow": texts})
     assert call(cook, "GET", "/order") == {"revision": 2, "dishes": order}
 
+    # The couple rewords every allergy, so that the name is only found by dropping an invisible
+    # character and an İ's dot. The full run's filler is among the slowest letters to normalize.
+    call(couple, "POST", "/meals/reopen")
+    call(couple, "PATCH", f"/guests/{guests[0]}", {"name": "Aylin Yılmaz"})
+    accented = "ᾂ" if FULL else "ş"
+    for n, answer in enumerate(answers.values()):
+        answer["may_remove"] = answer["allergies"]
+        answer["allergies"] = [longest(f"\u200eAYLİN {n} {i} ", 100, accented) for i in range(20)]
+    for party in parties:
+        for at in range(0, len(party["guests"]), 50):
+            some = [answers[guest["id"]] for guest in party["guests"][at : at + 50]]
+            call(couple, "POST", f"/parties/{party['id']}/reply", {"guests": some})
+
+    # Neither the longest list of other texts nor a DELETE's body takes any of them away.
+    reply_path = f"/parties/{parties[0]['id']}/reply"
+    stale = {"guests": [answers[guests[0]] | {"allergies": [], "may_remove": [""] * 65_000}]}
+    call(couple, "POST", reply_path, stale, refusal="allergy_would_be_lost")
+    call(couple, "DELETE", reply_path, stale, refusal="bad_request")
+
+    texts = sorted(text for answer in answers.values() for text in answer["allergies"])
+    assert call(couple, "GET", "/meals/names") == {"dishes": [], "guests": guests, "texts": texts}
+    call(couple, "POST", "/meals/close", {"allow": texts[:-1]}, refusal="name_in_order")
+    call(couple, "POST", "/meals/close", {"allow": texts})
+    order = call(cook, "GET", "/order")["dishes"]
+    assert sorted(text for line in order for plate in line["allergies"] for text in plate) == texts
+
     # Taking back a reply clears that party's answers, and changes nothing else in the plan.
     call(couple, "POST", "/meals/reopen")
     plan = call(couple, "GET", "/wedding")
-    call(couple, "DELETE", f"/parties/{parties[0]['id']}/reply")
+    call(couple, "DELETE", reply_path)
     for guest in plan["parties"][0]["guests"]:
         guest.update(attendance="awaited", dish=None, allergies=[])
     assert call(couple, "GET", "/wedding") == plan
