@@ -1,10 +1,7 @@
 # Notes
 
 ## Open questions
-- Should taking back a decline be refused when the guest's old seat is gone? The ticket has every
-  member become awaited and keep their table, and an awaited guest takes a seat. That can break rule
-  2 or 4, so just then it gets 409 `kept_apart` or `table_full`, as a reply by the couple would. The
-  other way would be to accept it and clear that guest's table, but "only their answers go".
+None.
 
 ## Rules that must always hold
 1. A party never accepts for more people than it has named places, and answers only for its own.
@@ -48,6 +45,8 @@
 - A reply is accepted or refused whole. Members, dishes and allergies that it leaves out stay as
   they were, and `"allergies": []` clears them, subject to rule 16. It may accept before a dish is
   chosen. A party's own reply takes no `may_remove`, and gets 400 for one.
+- Taking back a decline is refused when the guest's old seat is gone, with 409 `kept_apart` or
+  `table_full`. No table is cleared silently.
 - Taking back a reply is accepted or refused whole. If it would both break a rule and overfill a
   table, it gets `kept_apart`.
 - Allergies are free text. Words are split at spaces, punctuation and symbols, and compared without
@@ -72,6 +71,9 @@
 - `POST /seating/suggest` needs a body, if only `{}`. A list that's `null` counts as missing.
 - `POST /seating/moves` takes no field but `moves`, so a suggestion's `left_out` gets 400. A `from`
   that's no table's id gets `seating_changed`, and a move to the guest's own table is accepted.
+- A `DELETE`'s body is judged by its bytes, whatever its content type. Its `{}` may have spaces, but
+  `null`, `[]` or spaces alone get 400. That comes after a 401 or a 413, and before a wrong role, an
+  unknown id or any other refusal by the plan.
 - A party is invited with at least one place, and removing it revokes its tokens. Names needn't be
   unique.
 - What's removed, even a whole wedding, may stay in the data folder's files for up to a day.

@@ -36,7 +36,8 @@ call $caterer GET /order
 ## The API
 
 Bodies are JSON, and `?` marks a field that may be left out. The bearer token says which wedding a
-request is about. A token is shown only once, so issue a spare for the couple.
+request is about. A token is shown only once, so issue a spare for the couple. **An id shows when it
+was made,** so a guest can work out from theirs when they were put on the list.
 
 | Who | Request | Body | What it does |
 |-|-|-|-|
@@ -159,15 +160,21 @@ call $couple GET /meals/names
 call $couple POST /meals/close '{"allow": ["egg white"]}'
 ```
 
-Words are found, in names and texts alike, as if invisible characters (those that Unicode calls default
-ignorable) weren't there. Case doesn't count, and I, i, İ and ı are one letter. Other accents do count.
-A single Han, kana or Hangul character is a word of a name, and any other single letter is an initial.
+Words are found, in names and texts alike, as if invisible characters (those that Unicode calls
+default ignorable) weren't there. Case doesn't count, and I, i, İ and ı are one letter. Other accents
+do count. A single Han, kana or Hangul character is a word of a name, and any other single letter is
+an initial.
 
 An allowed text reaches the caterer as written. `allow` counts for that one request, so send it again
 after reopening. Its other entries are ignored.
 
-**Nicknames, misspellings, text without spaces and a name that's given after closing aren't caught,**
-so the couple should still read the allergies and the menu.
+**These aren't caught,** so the couple should still read the allergies and the menu:
+- Nicknames, misspellings, text without spaces and a name that's given after closing.
+- A party's name, such as "The Smiths" for Ann Smith.
+- A name that's a common word, such as "Mrs Child" for Julia Child.
+- Other accents or letter forms, such as "Zoe" for Zoë, or the full-width "Ａｎｎ" for Ann.
+- A name that's joined to another word, such as "花子さん" for 田中 花子. An invisible character
+  doesn't separate two words.
 
 ## What's proved
 

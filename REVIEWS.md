@@ -1,5 +1,8 @@
 # Reviews
 
+Each is of the commit that it names. Fixed since: the three bugs about names, a rewording that erases
+an allergy, and a `DELETE` that ignores its body. The owner has decided that the other gaps stay.
+
 ## 2027-01-06, of 399e94d
 
 Tried on the built server:
