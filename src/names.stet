@@ -52,6 +52,7 @@ fn is_initial(word: Str) -> Bool {
 
 // Says that a word of the text is a word of the name.
 pub spec fn mentions(text: Str, name: Str) -> Bool {
+  opaque  // The proofs about held texts are quicker if they don't look at how words are found.
   any word in words(text) { name_words(name).has(word) }
 }
 
