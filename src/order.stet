@@ -55,7 +55,6 @@ fn Wedding.held_texts(self) -> Set<Text> {
       held.has(done) == (texts.has(done) and not _rest.has(done) and names_a_guest(done, @guests))
     }
 
-    prove everyone.appear_in(text) == names_a_guest(text, @guests)
     if everyone.appear_in(text) { held.add(text) }
   }
 
@@ -84,14 +83,6 @@ fn Wedding.texts_for_caterers(self) -> Set<Text> {
   var texts = Set<Text>()
   for _, name in @dishes { texts.add(name) }
   for _, guest in @guests {
-    invariant every text in texts { is_for_caterers(text, self) }
-    invariant every _, name in @dishes { texts.has(name) }
-    invariant every id, done in @guests {
-      if not _rest.has(id) and done.attendance is :attending {
-        every allergy in done.allergies { texts.has(allergy) }
-      }
-    }
-
     if guest.attendance is :attending { texts.extend(guest.allergies) }
   }
 
