@@ -90,4 +90,5 @@ None.
 - A wedding has at most 2,000 guests, 2,000 parties, 100 dishes, 500 tables, 5,000 rules and 5,000
   tokens. A name takes up to 200 bytes, a guest has up to 20 allergies of 100 bytes, and a request's
   body takes up to 256 KiB. The body of `POST /seating/moves` may take 1 MiB, and that of
-  `POST /meals/close` 8 MiB, which is twice the most text that can be held.
+  `POST /meals/close` 8 MiB, which is twice the most text that can be held. A `\u` escape can triple
+  a letter's size, so allowing that much accented text takes plain UTF-8.

@@ -284,5 +284,5 @@ and that a keep-apart rule goes only in a change that does nothing else to the p
 - Size. test/large_wedding.py runs the built server with 2,000 guests, and slow/full_wedding.sh fills
   the quotas for tables, parties and rules too. slow/whole_room.py seats 2,000 guests in two
   requests. A wedding is saved whole at each change, so a write to that largest one took up to about
-  200 ms. Closing it took up to about 350 ms with every allergy held, a suggestion about 25 ms, and
-  2,000 moves about 110 ms.
+  200 ms. Closing it took up to about 600 ms with every allergy held and full of accents, a
+  suggestion about 25 ms, and 2,000 moves about 110 ms.
