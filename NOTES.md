@@ -85,8 +85,12 @@ Limits:
 - Anyone who can reach the service may start a wedding, ten times an hour from one address.
 - A wedding's writes are made one at a time, so that a busy one doesn't hold up other weddings. One
   that has waited 20 s gets 429 `wedding_busy`, and changes nothing.
+- Nothing limits all weddings together, so many large ones can slow the others' writes by seconds,
+  or fill the server's memory and make those writes fail.
 - In a day, a wedding may send 30,000 writes that have an `Idempotency-Key`, and a party's or a
   caterer's token 2,000 of those. More get 429, but writes without a key still work.
+- Refused writes count towards that quota, even those with the wrong role, so fifteen parties can use
+  up their wedding's. Retries count too, and at the quota even that of a saved write gets 429.
 - A wedding has at most 2,000 guests, 2,000 parties, 100 dishes, 500 tables, 5,000 rules and 5,000
   tokens. A name takes up to 200 bytes, and a guest has up to 20 allergies of 100 bytes.
 - A request's body takes up to 256 KiB. That of `POST /seating/moves` may take 1 MiB, and that of
