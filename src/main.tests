@@ -31,6 +31,10 @@ fn issue(couple: TestClient, role: Str) -> Reply {
   )
 }
 
+fn add_caterer(couple: TestClient) -> TestClient {
+  signed_in("{couple.name}-cook", issue(couple, "caterer"))
+}
+
 fn is_refused(reply: Reply, status: Int, code: Str) -> Bool {
   reply.status() == status and reply.text_at("error") == code
 }
@@ -115,6 +119,14 @@ fn invite(couple: TestClient, name: Str, guests: List<Text>) -> Party {
   }
 }
 
+fn add_guest(caller: TestClient, party_id: Str, name: Str) -> Reply {
+  caller.post("/parties/{party_id}/guests", named(name))
+}
+
+fn rename_guest(caller: TestClient, guest: Str, name: Str) -> Reply {
+  caller.patch("/guests/{guest}", named(name))
+}
+
 fn party_token(party_id: Str, label: Str) -> Text {
   json.object().put("role", "party").put("party", party_id).put("label", label).finish()
 }
@@ -124,10 +136,10 @@ test "a couple keeps a guest list" {
     kim = start_wedding("kim")
     expect kim.post("/parties", `{"name":"Nobody","guests":[]}`).status() == 400
     smiths = invite(kim, "Smiths", ["Ann", "Bob"])
-    expect kim.post("/parties/{smiths.id}/guests", named("Cy")).status() == 201
-    expect is_refused(kim.post("/parties/x/guests", named("Di")), 404, "no_such_party")
+    expect add_guest(kim, smiths.id, "Cy").status() == 201
+    expect is_refused(add_guest(kim, "x", "Di"), 404, "no_such_party")
     expect kim.delete("/guests/{smiths.guests[0]}").status() == 204
-    expect kim.patch("/guests/{smiths.guests[1]}", named("Robert")).status() == 204
+    expect rename_guest(kim, smiths.guests[1], "Robert").status() == 204
     expect kim.patch("/parties/{smiths.id}", named("Smythes")).status() == 204
     expect kim.patch("/wedding", named("Kim and Lee")).status() == 204
 
@@ -145,7 +157,7 @@ test "a party can't add itself a place, and loses its tokens when it's removed" 
     (smiths, joneses) = (invite(kim, "Smiths", ["Ann"]), invite(kim, "Joneses", ["Di"]))
     for_smiths = party_token(smiths.id, "Ann")
     ann = signed_in("ann", kim.post("/tokens", for_smiths))
-    expect is_refused(ann.post("/parties/{smiths.id}/guests", named("Bob")), 403, "wrong_role")
+    expect is_refused(add_guest(ann, smiths.id, "Bob"), 403, "wrong_role")
     expect issue(kim, "party").status() == 400
 
     expect kim.delete("/parties/{smiths.id}").status() == 204
@@ -175,11 +187,15 @@ fn add_dish(couple: TestClient, name: Str) -> Text {
   couple.post("/dishes", named(name)).text_at("id")
 }
 
+fn rename_dish(caller: TestClient, dish: Str, name: Str) -> Reply {
+  caller.patch("/dishes/{dish}", named(name))
+}
+
 test "a couple keeps a menu" {
   with_server(() => {
     kim = start_wedding("kim")
     (beef, fish, _) = (add_dish(kim, "Beef"), add_dish(kim, "Fish"), add_dish(kim, "Risotto"))
-    expect kim.patch("/dishes/{fish}", named("Trout")).status() == 204
+    expect rename_dish(kim, fish, "Trout").status() == 204
     expect kim.delete("/dishes/{beef}").status() == 204
     expect is_refused(kim.delete("/dishes/{beef}"), 404, "no_such_dish")
 
@@ -201,6 +217,10 @@ fn reply_body(answers: List<Says>) -> Text { json.object().put("guests", answers
 
 fn Party.reply(self, answers: List<Says>) -> Reply {
   @client.post("/invitation/reply", reply_body(answers))
+}
+
+fn record_reply(caller: TestClient, party_id: Str, answers: List<Says>) -> Reply {
+  caller.post("/parties/{party_id}/reply", reply_body(answers))
 }
 
 fn accepts(
@@ -225,7 +245,7 @@ test "a party replies for its members, and a later reply keeps what it leaves ou
     expect smiths.reply([declines(ann)]).status() == 204
     expect kim.delete("/dishes/{beef}").status() == 204
     expect is_refused(smiths.reply([accepts(ann, beef)]), 422, "not_on_menu")
-    expect kim.post("/parties/{smiths.id}/reply", reply_body([accepts(ann, fish)])).status() == 204
+    expect record_reply(kim, smiths.id, [accepts(ann, fish)]).status() == 204
     expect smiths.reply([accepts(ann)]).status() == 204
 
     seen = smiths.client.get("/invitation")
@@ -245,11 +265,7 @@ test "a party can't accept for more than its named places, or see or answer for 
     expect is_refused(smiths.reply([accepts(ann), accepts("plus one")]), 422, "not_in_party")
     expect is_refused(smiths.reply([accepts(ann), accepts(dinah)]), 422, "not_in_party")
     expect is_refused(smiths.reply([accepts(ann), accepts(ann)]), 400, "listed_twice")
-    expect is_refused(
-      smiths.client.post("/parties/{joneses.id}/reply", reply_body([accepts(dinah)])),
-      403,
-      "wrong_role",
-    )
+    expect is_refused(record_reply(smiths.client, joneses.id, [accepts(dinah)]), 403, "wrong_role")
     expect not kim.get("/wedding").contains("attending")
     expect not smiths.client.get("/invitation").contains("Dinah")
   })
@@ -284,11 +300,7 @@ test "an allergy that shares a word with the guest's name is stored as written" 
     kim = start_wedding("kim")
     party = invite(kim, "Party", [name])
     answers = [accepts(party.guests[0], add_dish(kim, "Trout"), [allergy])]
-    reply = if is_by_post {
-      kim.post("/parties/{party.id}/reply", reply_body(answers))
-    } else {
-      party.reply(answers)
-    }
+    reply = if is_by_post { record_reply(kim, party.id, answers) } else { party.reply(answers) }
 
     expect reply.status() == 204
     expect party.client.get("/invitation").json_at("guests.0.allergies") == json.encode([allergy])
@@ -304,12 +316,22 @@ fn add_table(couple: TestClient, seats: Int) -> Text {
   ).text_at("id")
 }
 
+fn resize_table(caller: TestClient, table: Str, seats: Int) -> Reply {
+  caller.patch("/tables/{table}", json.object().put("seats", seats).finish())
+}
+
 fn seat(couple: TestClient, guest: Str, table: Str) -> Reply {
   couple.put("/guests/{guest}/seat", json.object().put("table", table).finish())
 }
 
+fn unseat(caller: TestClient, guest: Str) -> Reply { caller.delete("/guests/{guest}/seat") }
+
 fn pair(first: Str, second: Str) -> Text {
   json.object().put("first", first).put("second", second).finish()
+}
+
+fn swap_guests(caller: TestClient, first: Str, second: Str) -> Reply {
+  caller.post("/swaps", pair(first, second))
 }
 
 test "guests are moved and swapped, and a table is never overfull" {
@@ -323,13 +345,13 @@ test "guests are moved and swapped, and a table is never overfull" {
     }
 
     expect is_refused(seat(kim, ann, large), 409, "table_full")
-    expect is_refused(kim.patch("/tables/{large}", `{"seats":1}`), 409, "table_full")
-    expect kim.post("/swaps", pair(ann, bob)).status() == 204
+    expect is_refused(resize_table(kim, large, 1), 409, "table_full")
+    expect swap_guests(kim, ann, bob).status() == 204
     expect kim.get("/wedding").text_at("tables.0.guests.0") == bob
 
     expect kim.delete("/tables/{small}").status() == 204
     expect kim.get("/wedding").json_at("parties.0.guests.1.table") == "null"
-    expect kim.patch("/tables/{large}", `{"seats":3}`).status() == 204
+    expect resize_table(kim, large, 3).status() == 204
     expect kim.get("/wedding").text_at("tables.0.name") == "kim table"
     expect kim.patch("/tables/{large}", named("Top")).status() == 204
     expect kim.get("/wedding").text_at("tables.0.name") == "Top"
@@ -353,12 +375,18 @@ test "a guest who declines frees a seat, and can return only while there's room"
     expect kim.get("/wedding").json_at("tables.0.guests") == json.encode([ann])
     expect not smiths.client.get("/invitation").contains(table)
 
-    expect kim.delete("/guests/{bob}/seat").status() == 204
+    expect unseat(kim, bob).status() == 204
     expect smiths.reply([accepts(bob)]).status() == 204
   })
 }
 
 // ## Keeping guests apart
+
+fn keep_apart(caller: TestClient, first: Str, second: Str) -> Reply {
+  caller.post("/keep-apart", pair(first, second))
+}
+
+fn remove_rule(caller: TestClient, rule: Str) -> Reply { caller.delete("/keep-apart/{rule}") }
 
 // Ann and Di must be kept apart. Ann and Bob sit at the first table, and Di at the second.
 data Feud {
@@ -381,7 +409,7 @@ fn set_up_feud() -> Feud {
     expect seat(kim, guest, tables[at]).status() == 204
   }
 
-  rule = kim.post("/keep-apart", pair(ann, di)).text_at("id")
+  rule = keep_apart(kim, ann, di).text_at("id")
   Feud { couple: kim, smiths, joneses, ann, bob, di, tables, rule }
 }
 
@@ -390,14 +418,14 @@ test "a move, a swap or a new rule that would put a pair together is refused" {
     Feud { couple, ann, bob, di, tables, .. } = set_up_feud()
     before = couple.get("/wedding").body
     expect is_refused(seat(couple, di, tables[0]), 409, "kept_apart")
-    expect is_refused(couple.post("/swaps", pair(bob, di)), 409, "kept_apart")
-    expect is_refused(couple.post("/keep-apart", pair(ann, bob)), 409, "kept_apart")
-    expect is_refused(couple.post("/keep-apart", pair(di, ann)), 409, "rule_exists")
-    expect is_refused(couple.post("/keep-apart", pair(di, di)), 422, "same_guest")
+    expect is_refused(swap_guests(couple, bob, di), 409, "kept_apart")
+    expect is_refused(keep_apart(couple, ann, bob), 409, "kept_apart")
+    expect is_refused(keep_apart(couple, di, ann), 409, "rule_exists")
+    expect is_refused(keep_apart(couple, di, di), 422, "same_guest")
     expect couple.get("/wedding").body == before
 
     // The pair themselves may trade places.
-    expect couple.post("/swaps", pair(ann, di)).status() == 204
+    expect swap_guests(couple, ann, di).status() == 204
   })
 }
 
@@ -407,11 +435,7 @@ test "a changed reply that would put a pair together is refused, and only the co
     expect smiths.reply([declines(ann)]).status() == 204
     expect seat(couple, di, tables[0]).status() == 204
     expect is_refused(smiths.reply([accepts(ann)]), 409, "ask_the_couple")
-    expect is_refused(
-      couple.post("/parties/{smiths.id}/reply", reply_body([accepts(ann)])),
-      409,
-      "kept_apart",
-    )
+    expect is_refused(record_reply(couple, smiths.id, [accepts(ann)]), 409, "kept_apart")
 
     expect seat(couple, di, tables[1]).status() == 204
     expect smiths.reply([accepts(ann)]).status() == 204
@@ -421,7 +445,7 @@ test "a changed reply that would put a pair together is refused, and only the co
 test "a rule outlasts a new name, a removal and a power cut, until it's removed itself" {
   with_server(() => {
     Feud { couple, joneses, ann, di, tables, rule, .. } = set_up_feud()
-    expect couple.patch("/guests/{ann}", named("Annie")).status() == 204
+    expect rename_guest(couple, ann, "Annie").status() == 204
     expect is_refused(couple.delete("/guests/{ann}"), 409, "guest_has_rule")
     expect is_refused(couple.delete("/parties/{joneses.id}"), 409, "guest_has_rule")
     expect couple.delete("/tables/{tables[1]}").status() == 204
@@ -429,7 +453,7 @@ test "a rule outlasts a new name, a removal and a power cut, until it's removed 
     start([])
     expect is_refused(seat(couple, di, tables[0]), 409, "kept_apart")
 
-    expect couple.delete("/keep-apart/{rule}").status() == 204
+    expect remove_rule(couple, rule).status() == 204
     expect seat(couple, di, tables[0]).status() == 204
   })
 }
@@ -476,7 +500,7 @@ fn Hall.seat(self, guest: Str, table: Str) {
 
 // Returns the rule's id.
 fn Hall.keep_apart(self, first: Str, second: Str) -> Text {
-  @couple.post("/keep-apart", pair(@ids[first], @ids[second])).text_at("id")
+  keep_apart(@couple, @ids[first], @ids[second]).text_at("id")
 }
 
 // "-" is null, and a name that the hall doesn't know is sent as it is.
@@ -511,14 +535,14 @@ fn set_up_full_hall() -> Hall {
   for (guest, table) in [("Ann", "A"), ("Bob", "B"), ("Cy", "C")] { hall.seat(guest, table) }
   hall.ids["Ann's rule"] = hall.keep_apart("Ann", "Bob")
   hall.ids["Cy's rule"] = hall.keep_apart("Bob", "Cy")
-  expect hall.couple.post("/meals/close", "").status() == 204
+  expect close_meals(hall.couple).status() == 204
   hall
 }
 
 test "only the final seating of a list is judged, and a refusal names what's in the way" {
   with_server(() => {
     hall = set_up_full_hall()
-    cook = signed_in("cook", issue(hall.couple, "caterer"))
+    cook = add_caterer(hall.couple)
     (plan, order) = (hall.couple.get("/wedding").body, cook.get("/order").body)
 
     together = hall.move(["Cy C B", "Ann A B"])
@@ -555,7 +579,7 @@ test "a list of moves takes the couple, a well-formed body and their own guests 
       expect hall.couple.post("/seating/moves", body).status() == 400
     }
 
-    for outsider in [hall.parties["Ann"].client, signed_in("cook", issue(hall.couple, "caterer"))] {
+    for outsider in [hall.parties["Ann"].client, add_caterer(hall.couple)] {
       for moves in [hall.moves_body(["Ann A -"]), hall.moves_body(["Ann A B", "Ann A C"])] {
         expect is_refused(outsider.post("/seating/moves", moves), 403, "wrong_role")
       }
@@ -692,7 +716,7 @@ test "a group is left out for a rule with a group that's placed, or for one with
       ["Gus kept_apart"],
     )
 
-    expect hall.couple.delete("/keep-apart/{rule}").status() == 204
+    expect remove_rule(hall.couple, rule).status() == 204
     _ = hall.keep_apart("Di", "Ed")
     hall.expect_suggested(
       `{}`,
@@ -708,7 +732,7 @@ test "a group joins the rest of its party first, if their table is offered, even
     hall.seat("Ann", "Top")
     hall.seat("Ed", "A")
     hall.expect_suggested(`{}`, ["Flo - A"], ["Ann no_room", "Cy no_room"])
-    expect hall.couple.post("/meals/close", "").status() == 204
+    expect close_meals(hall.couple).status() == 204
     hall.expect_suggested(hall.only_tables(["A"]), ["Bob - A", "Flo - A"], ["Cy no_room"])
   })
 }
@@ -718,7 +742,7 @@ test "a guest who has declined takes no seat and blocks nobody, and can only be 
     var hall = set_up_hall([("A", 2)], [["Ann"], ["Di"]])
     (anns, dis) = (hall.parties["Ann"], hall.parties["Di"])
     for name in ["Bob", "Cy"] {
-      hall.ids[name] = hall.couple.post("/parties/{anns.id}/guests", named(name)).text_at("id")
+      hall.ids[name] = add_guest(hall.couple, anns.id, name).text_at("id")
     }
 
     hall.seat("Di", "A")
@@ -755,7 +779,7 @@ test "a suggestion takes the couple, a well-formed body and their own parties an
       expect hall.suggest(body).status() == 400
     }
 
-    for outsider in [hall.parties["Ann"].client, signed_in("cook", issue(hall.couple, "caterer"))] {
+    for outsider in [hall.parties["Ann"].client, add_caterer(hall.couple)] {
       for body in [`{}`, `{"parties":["x"]}`] {
         expect is_refused(outsider.post("/seating/suggest", body), 403, "wrong_role")
       }
@@ -765,10 +789,14 @@ test "a suggestion takes the couple, a well-formed body and their own parties an
 
 // ## Closing meals
 
+fn close_meals(caller: TestClient) -> Reply { caller.post("/meals/close", "") }
+
+fn reopen_meals(caller: TestClient) -> Reply { caller.post("/meals/reopen", "") }
+
 test "a caterer sees nothing until meals are closed, and then only totals and allergies" {
   with_server(() => {
     kim = start_wedding("kim")
-    cook = signed_in("cook", issue(kim, "caterer"))
+    cook = add_caterer(kim)
     (beef, _) = (add_dish(kim, "Beef"), add_dish(kim, "Fish"))
     smiths = invite(kim, "Smiths", ["Ann", "Bob", "Cy", "Di", "Ed"])
     [ann, bob, cy, di, _] = smiths.guests else panic("five were invited")
@@ -779,11 +807,11 @@ test "a caterer sees nothing until meals are closed, and then only totals and al
       accepts(di, beef, ["soy"]),
     ]
     expect smiths.reply(answers).status() == 204 and smiths.reply([declines(di)]).status() == 204
-    expect is_refused(kim.post("/meals/close", ""), 409, "dish_missing")
+    expect is_refused(close_meals(kim), 409, "dish_missing")
     expect is_refused(cook.get("/order"), 403, "meals_open")
 
     expect smiths.reply([accepts(cy, beef)]).status() == 204
-    expect kim.post("/meals/close", "").status() == 204
+    expect close_meals(kim).status() == 204
     expect cook.get("/order").body
       == `{"revision":1,"dishes":[`
         + `{"dish":"Beef","total":3,"allergies":[["kiwi"],["nuts","egg"]]},`
@@ -804,7 +832,7 @@ test "a caterer isn't shown a name that was given later, is another party's or i
   slip = each(Slip.all)
   with_server(() => {
     kim = start_wedding("kim")
-    cook = signed_in("cook", issue(kim, "caterer"))
+    cook = add_caterer(kim)
     (smiths, _) = (invite(kim, "Smiths", ["Plus one"]), invite(kim, "Joneses", ["Di Jones"]))
     guest = smiths.guests[0]
     (dish_name, allergy) = match slip {
@@ -815,8 +843,8 @@ test "a caterer isn't shown a name that was given later, is another party's or i
 
     dish = add_dish(kim, dish_name)
     expect smiths.reply([accepts(guest, dish, [allergy])]).status() == 204
-    expect kim.patch("/guests/{guest}", named("Tom Brown")).status() == 204
-    expect is_refused(kim.post("/meals/close", ""), 409, "name_in_order")
+    expect rename_guest(kim, guest, "Tom Brown").status() == 204
+    expect is_refused(close_meals(kim), 409, "name_in_order")
     expect is_refused(cook.get("/order"), 403, "meals_open")
 
     found = kim.get("/meals/names")
@@ -826,10 +854,10 @@ test "a caterer isn't shown a name that was given later, is another party's or i
     expect start_wedding("max").get("/meals/names").body == held_report([], [], [])
     expect is_refused(cook.get("/meals/names"), 403, "wrong_role")
 
-    reworded = reply_body([accepts(guest, dish, ["nuts"], may_remove: [allergy])])
-    expect kim.post("/parties/{smiths.id}/reply", reworded).status() == 204
-    expect kim.patch("/dishes/{dish}", named("Vegan plate")).status() == 204
-    expect kim.post("/meals/close", "").status() == 204
+    reworded = [accepts(guest, dish, ["nuts"], may_remove: [allergy])]
+    expect record_reply(kim, smiths.id, reworded).status() == 204
+    expect rename_dish(kim, dish, "Vegan plate").status() == 204
+    expect close_meals(kim).status() == 204
     expect not cook.get("/order").contains("Tom") and not cook.get("/order").contains("Di Jones")
   })
 }
@@ -837,14 +865,14 @@ test "a caterer isn't shown a name that was given later, is another party's or i
 test "a first name alone is held, as a whole allergy, from another party or in a dish" {
   with_server(() => {
     kim = start_wedding("kim")
-    cook = signed_in("cook", issue(kim, "caterer"))
+    cook = add_caterer(kim)
     (trout, vegan) = (add_dish(kim, "Trout"), add_dish(kim, "Vegan plate for Di"))
     smiths = invite(kim, "Smiths", ["Ann Smith", "Bob Smith"])
     _ = invite(kim, "Joneses", ["Di Jones"])
     (ann, bob) = (smiths.guests[0], smiths.guests[1])
     answers = [accepts(ann, trout, ["Ann", "nuts"]), accepts(bob, trout, ["gluten, same as Di"])]
     expect smiths.reply(answers).status() == 204
-    expect is_refused(kim.post("/meals/close", ""), 409, "name_in_order")
+    expect is_refused(close_meals(kim), 409, "name_in_order")
     expect kim.get("/meals/names").body
       == held_report([vegan], [ann, bob], ["Ann", "Vegan plate for Di", "gluten, same as Di"])
     expect is_refused(close_allowing(kim, ["Ann"]), 409, "name_in_order")
@@ -854,10 +882,10 @@ test "a first name alone is held, as a whole allergy, from another party or in a
       accepts(ann, allergies: ["nuts"], may_remove: ["Ann"]),
       accepts(bob, allergies: ["gluten"], may_remove: ["gluten, same as Di"]),
     ]
-    expect kim.post("/parties/{smiths.id}/reply", reply_body(reworded)).status() == 204
-    expect kim.patch("/dishes/{vegan}", named("Vegan plate")).status() == 204
+    expect record_reply(kim, smiths.id, reworded).status() == 204
+    expect rename_dish(kim, vegan, "Vegan plate").status() == 204
     expect kim.get("/meals/names").body == held_report([], [], [])
-    expect kim.post("/meals/close", "").status() == 204
+    expect close_meals(kim).status() == 204
   })
 }
 
@@ -890,7 +918,7 @@ test "an initial or a common word isn't held, but a name that's given later is" 
     ]
     expect smiths.reply(answers).status() == 204
     expect kim.get("/meals/names").body == held_report([], [], [])
-    expect kim.patch("/guests/{tom}", named("Tom")).status() == 204
+    expect rename_guest(kim, tom, "Tom").status() == 204
     expect kim.get("/meals/names").body == held_report([], [tom], ["Tom can't eat nuts"])
   })
 }
@@ -902,24 +930,24 @@ fn close_allowing(couple: TestClient, texts: List<Text>) -> Reply {
 test "a held allergy reaches the caterer if it's allowed exactly, and for that closing only" {
   with_server(() => {
     kim = start_wedding("kim")
-    (cook, trout) = (signed_in("cook", issue(kim, "caterer")), add_dish(kim, "Trout"))
+    (cook, trout) = (add_caterer(kim), add_dish(kim, "Trout"))
     whites = invite(kim, "Whites", ["Ann White"])
     expect whites.reply([accepts(whites.guests[0], trout, ["egg white"])]).status() == 204
-    refused = kim.post("/meals/close", "")
+    refused = close_meals(kim)
     expect is_refused(refused, 409, "name_in_order") and refused.contains("Reword or allow")
     expect kim.get("/meals/names").body == held_report([], whites.guests, ["egg white"])
     expect close_allowing(kim, ["egg white"]).status() == 204
     expect cook.get("/order").body
       == `{"revision":1,"dishes":[{"dish":"Trout","total":1,"allergies":[["egg white"]]}]}`
 
-    expect kim.post("/meals/reopen", "").status() == 204
+    expect reopen_meals(kim).status() == 204
     for body in ["", `{}`, `{"allow":[]}`, `{"allow":["Egg white"]}`, `{"allow":["egg white "]}`] {
       expect is_refused(kim.post("/meals/close", body), 409, "name_in_order")
     }
 
     expect close_allowing(kim, ["soy", "egg white"]).status() == 204
     expect cook.get("/order").int_at("revision") == 2
-    expect kim.post("/meals/close", "").status() == 204
+    expect close_meals(kim).status() == 204
     expect cook.get("/order").int_at("revision") == 2
   })
 }
@@ -927,10 +955,10 @@ test "a held allergy reaches the caterer if it's allowed exactly, and for that c
 test "allowing a text takes the couple, a well-formed body and a dish for everyone" {
   with_server(() => {
     kim = start_wedding("kim")
-    (cook, trout) = (signed_in("cook", issue(kim, "caterer")), add_dish(kim, "Trout"))
+    (cook, trout) = (add_caterer(kim), add_dish(kim, "Trout"))
     whites = invite(kim, "Whites", ["Ann White"])
     expect whites.reply([accepts(whites.guests[0], allergies: ["egg white"])]).status() == 204
-    expect is_refused(kim.post("/meals/close", ""), 409, "dish_missing")
+    expect is_refused(close_meals(kim), 409, "dish_missing")
     expect is_refused(close_allowing(kim, ["egg white"]), 409, "dish_missing")
     for body in [`{"allow":"egg white"}`, `{"allow":[1]}`, `{"alow":[]}`, `["egg white"]`, `{`] {
       expect kim.post("/meals/close", body).status() == 400
@@ -953,7 +981,7 @@ test "a dish that shares a guest's name can be allowed, and is held even if neit
     _ = (add_dish(kim, "Trout"), add_dish(kim, "Rosemary lamb"))
     lambs = invite(kim, "Lambs", ["Rosemary Lamb"])
     expect lambs.reply([declines(lambs.guests[0])]).status() == 204
-    expect is_refused(kim.post("/meals/close", ""), 409, "name_in_order")
+    expect is_refused(close_meals(kim), 409, "name_in_order")
     expect close_allowing(kim, ["Rosemary lamb"]).status() == 204
     expect kim.get("/order").json_at("dishes.1")
       == `{"dish":"Rosemary lamb","total":0,"allergies":[]}`
@@ -965,7 +993,7 @@ test "whatever a guest is called, the couple can allow it as a dish and an aller
 ) {
   with_server(() => {
     kim = start_wedding("kim")
-    (cook, party) = (signed_in("cook", issue(kim, "caterer")), invite(kim, "Party", [text]))
+    (cook, party) = (add_caterer(kim), invite(kim, "Party", [text]))
     expect party.reply([accepts(party.guests[0], add_dish(kim, text), [text])]).status() == 204
     expect close_allowing(kim, [text]).status() == 204
 
@@ -978,18 +1006,18 @@ test "whatever a guest is called, the couple can allow it as a dish and an aller
 test "an order changes only by reopening meals, and then has a new revision" {
   with_server(() => {
     kim = start_wedding("kim")
-    cook = signed_in("cook", issue(kim, "caterer"))
+    cook = add_caterer(kim)
     (beef, smiths) = (add_dish(kim, "Beef"), invite(kim, "Smiths", ["Ann", "Bob"]))
     (ann, bob) = (smiths.guests[0], smiths.guests[1])
     expect smiths.reply([accepts(ann, beef)]).status() == 204
-    expect kim.post("/meals/close", "").status() == 204
+    expect close_meals(kim).status() == 204
     order = cook.get("/order").body
 
     for refused in [
       smiths.reply([accepts(bob, beef)]),
-      kim.post("/parties/{smiths.id}/reply", reply_body([declines(ann)])),
+      record_reply(kim, smiths.id, [declines(ann)]),
       kim.post("/dishes", named("Fish")),
-      kim.patch("/dishes/{beef}", named("Lamb")),
+      rename_dish(kim, beef, "Lamb"),
       kim.delete("/dishes/{beef}"),
       kim.delete("/guests/{ann}"),
       kim.delete("/parties/{smiths.id}"),
@@ -999,18 +1027,18 @@ test "an order changes only by reopening meals, and then has a new revision" {
 
     for allowed in [
       seat(kim, ann, add_table(kim, 8)),
-      kim.patch("/guests/{ann}", named("Annie")),
+      rename_guest(kim, ann, "Annie"),
       kim.delete("/guests/{bob}"),
-      kim.post("/meals/close", ""),
+      close_meals(kim),
     ] {
       expect allowed.status() == 204
     }
 
     expect cook.get("/order").body == order
-    expect kim.post("/meals/reopen", "").status() == 204
+    expect reopen_meals(kim).status() == 204
     expect cook.get("/order").status() == 403
     expect smiths.reply([accepts(ann, allergies: ["nuts"])]).status() == 204
-    expect kim.post("/meals/close", "").status() == 204
+    expect close_meals(kim).status() == 204
     expect cook.get("/order").body
       == `{"revision":2,"dishes":[{"dish":"Beef","total":1,"allergies":[["nuts"]]}]}`
   })
@@ -1025,7 +1053,7 @@ test "a reply that races the closing is either in the order or refused" {
       only: [],
       () => tasks.all(
         () => tasks.map_index(3, i => parties[i].reply([accepts(parties[i].guests[0], beef)])),
-        () => kim.post("/meals/close", ""),
+        () => close_meals(kim),
       ),
     )
 
@@ -1067,10 +1095,6 @@ fn set_up_desk() -> Desk {
   Desk { couple: kim, smiths, ann: smiths.guests[0], bob: smiths.guests[1], trout }
 }
 
-fn Desk.record(self, answers: List<Says>) -> Reply {
-  @couple.post("/parties/{@smiths.id}/reply", reply_body(answers))
-}
-
 fn Desk.expect_allergies(self, anns: List<Text>, bobs: List<Text> = []) {
   plan = @couple.get("/wedding")
   expect plan.json_at("parties.0.guests.0.allergies") == json.encode(anns)
@@ -1080,7 +1104,7 @@ fn Desk.expect_allergies(self, anns: List<Text>, bobs: List<Text> = []) {
 test "rewording an allergy doesn't erase one that was just reported" {
   with_server(() => {
     desk = set_up_desk()
-    Desk { smiths, ann, trout, .. } = desk
+    Desk { couple, smiths, ann, trout, .. } = desk
     expect smiths.reply([accepts(ann, trout, ["Ann: nuts"])]).status() == 204
     expect smiths.reply([accepts(ann, trout, ["Ann: nuts", "sesame"])]).status() == 204
     stale_lists: List<List<Text>?> = [
@@ -1090,32 +1114,37 @@ test "rewording an allergy doesn't erase one that was just reported" {
       ["Ann: nuts", "sesame\u{200e}"],
     ]
     for may_remove in stale_lists {
-      refused = desk.record([accepts(ann, trout, ["nuts"], may_remove)])
+      refused = record_reply(couple, smiths.id, [accepts(ann, trout, ["nuts"], may_remove)])
       expect is_refused(refused, 409, "allergy_would_be_lost")
       expect refused.contains("Read the allergies again")
       desk.expect_allergies(["Ann: nuts", "sesame"])
     }
 
     reworded = accepts(ann, trout, ["nuts", "sesame"], may_remove: ["Ann: nuts"])
-    for _ in 0..2 { expect desk.record([reworded]).status() == 204 }
-    expect desk.couple.post("/meals/close", "").status() == 204
-    expect desk.couple.get("/order").json_at("dishes.0.allergies") == `[["nuts","sesame"]]`
+    for _ in 0..2 {
+      expect record_reply(couple, smiths.id, [reworded]).status() == 204
+    }
+
+    expect close_meals(couple).status() == 204
+    expect couple.get("/order").json_at("dishes.0.allergies") == `[["nuts","sesame"]]`
   })
 }
 
 test "may_remove removes nothing itself, and order, repeats and other entries don't matter" {
   with_server(() => {
     desk = set_up_desk()
-    Desk { smiths, ann, trout, .. } = desk
+    Desk { couple, smiths, ann, trout, .. } = desk
     expect smiths.reply([accepts(ann, trout, ["nuts", "egg", "nuts"])]).status() == 204
-    expect desk.record([accepts(ann, trout, ["egg", "soy", "nuts"])]).status() == 204
-    expect desk.record([Says { ..declines(ann), may_remove: ["soy"] }]).status() == 204
+    expect record_reply(couple, smiths.id, [accepts(ann, trout, ["egg", "soy", "nuts"])]).status()
+      == 204
+    expect record_reply(couple, smiths.id, [Says { ..declines(ann), may_remove: ["soy"] }]).status()
+      == 204
     odd: List<Text> = ["", "x".repeat(101)] + List.filled(21, "egg")
-    expect desk.record([accepts(ann, trout, may_remove: odd)]).status() == 204
+    expect record_reply(couple, smiths.id, [accepts(ann, trout, may_remove: odd)]).status() == 204
     desk.expect_allergies(["egg", "soy", "nuts"])
 
     cleared = accepts(ann, trout, [], may_remove: ["nuts", "fish", "soy", "egg"])
-    expect desk.record([cleared]).status() == 204
+    expect record_reply(couple, smiths.id, [cleared]).status() == 204
     desk.expect_allergies([])
   })
 }
@@ -1127,12 +1156,12 @@ test "may_remove is for one guest, and neither a party's own reply nor taking on
     expect smiths.reply([accepts(ann, trout, ["nuts"]), accepts(bob, trout, ["egg"])]).status()
       == 204
     cleared = [accepts(ann, trout, [], may_remove: ["nuts", "egg"]), accepts(bob, trout, [])]
-    expect is_refused(desk.record(cleared), 409, "allergy_would_be_lost")
-    expect couple.post("/meals/close", "").status() == 204
-    expect is_refused(desk.record(cleared), 409, "meals_closed")
+    expect is_refused(record_reply(couple, smiths.id, cleared), 409, "allergy_would_be_lost")
+    expect close_meals(couple).status() == 204
+    expect is_refused(record_reply(couple, smiths.id, cleared), 409, "meals_closed")
     desk.expect_allergies(["nuts"], ["egg"])
 
-    expect couple.post("/meals/reopen", "").status() == 204
+    expect reopen_meals(couple).status() == 204
     expect smiths.reply([accepts(bob, trout, [])]).status() == 204
     desk.expect_allergies(["nuts"], [])
     expect take_back(couple, smiths.id).status() == 204
@@ -1159,9 +1188,9 @@ test "every other refusal of a reply comes before a lost allergy" {
   with_server(() => {
     Feud { couple, smiths, ann, bob, di, tables, .. } = set_up_feud()
     expect smiths.reply([declines(ann), accepts(bob, allergies: ["nuts"])]).status() == 204
-    (path, losing) = ("/parties/{smiths.id}/reply", accepts(bob, allergies: []))
-    expect is_refused(smiths.client.post(path, reply_body([losing])), 403, "wrong_role")
-    expect is_refused(couple.post("/parties/x/reply", reply_body([losing])), 404, "no_such_party")
+    losing = accepts(bob, allergies: [])
+    expect is_refused(record_reply(smiths.client, smiths.id, [losing]), 403, "wrong_role")
+    expect is_refused(record_reply(couple, "x", [losing]), 404, "no_such_party")
 
     expect seat(couple, di, tables[0]).status() == 204
     for (other, status, code) in [
@@ -1170,25 +1199,27 @@ test "every other refusal of a reply comes before a lost allergy" {
       (accepts(ann, "x"), 422, "not_on_menu"),
       (accepts(ann), 409, "kept_apart"),
     ] {
-      expect is_refused(couple.post(path, reply_body([losing, other])), status, code)
+      expect is_refused(record_reply(couple, smiths.id, [losing, other]), status, code)
     }
 
     expect seat(couple, di, tables[1]).status() == 204
-    expect couple.patch("/tables/{tables[0]}", `{"seats":1}`).status() == 204
-    expect is_refused(couple.post(path, reply_body([losing, accepts(ann)])), 409, "table_full")
+    expect resize_table(couple, tables[0], 1).status() == 204
+    expect is_refused(record_reply(couple, smiths.id, [losing, accepts(ann)]), 409, "table_full")
   })
 }
 
 test "an allergy that races a rewording is kept, whichever comes first" {
   with_server(() => {
     desk = set_up_desk()
-    Desk { smiths, ann, trout, .. } = desk
+    Desk { couple, smiths, ann, trout, .. } = desk
     expect smiths.reply([accepts(ann, trout, ["Ann: nuts"])]).status() == 204
     (reported, reworded) = simulate(
       only: [],
       () => tasks.all(
         () => smiths.reply([accepts(ann, trout, ["Ann: nuts", "sesame"])]),
-        () => desk.record([accepts(ann, trout, ["nuts"], may_remove: ["Ann: nuts"])]),
+        () => record_reply(couple, smiths.id, [
+          accepts(ann, trout, ["nuts"], may_remove: ["Ann: nuts"]),
+        ]),
       ),
     )
 
@@ -1207,7 +1238,7 @@ fn is_held(name: Str, allergy: Str) -> Bool {
   expect party.reply([accepts(party.guests[0], add_dish(kim, "Trout"), [allergy])]).status() == 204
   expect kim.get("/wedding").text_at("parties.0.guests.0.name") == name
 
-  (report, closing) = (kim.get("/meals/names"), kim.post("/meals/close", ""))
+  (report, closing) = (kim.get("/meals/names"), close_meals(kim))
   if closing.status() == 204 {
     expect report.body == held_report([], [], [])
     return false
@@ -1240,7 +1271,7 @@ test "a text with an invisible character is listed, allowed and ordered as writt
     (dish, allergy) = ("Pie for \u{200e}Ann", "\u{200e}Ann: nuts")
     pie = add_dish(couple, dish)
     expect couple.get("/meals/names").body == held_report([pie], [], [dish])
-    expect is_refused(couple.post("/meals/close", ""), 409, "name_in_order")
+    expect is_refused(close_meals(couple), 409, "name_in_order")
     expect couple.delete("/dishes/{pie}").status() == 204
 
     expect smiths.reply([accepts(ann, trout, [allergy])]).status() == 204
@@ -1294,7 +1325,7 @@ fn set_up_replies() -> Replied {
   (smiths, joneses) = (invite(kim, "Smiths", ["Ann", "Bob"]), invite(kim, "Joneses", ["Cy", "Di"]))
   (ann, bob, cy) = (smiths.guests[0], smiths.guests[1], joneses.guests[0])
   expect smiths.reply([accepts(ann, trout, ["nuts"])]).status() == 204
-  expect kim.post("/parties/{smiths.id}/reply", reply_body([accepts(bob, beef)])).status() == 204
+  expect record_reply(kim, smiths.id, [accepts(bob, beef)]).status() == 204
   expect joneses.reply([accepts(cy, trout, ["egg"])]).status() == 204
   Replied { couple: kim, smiths, joneses, beef }
 }
@@ -1331,7 +1362,7 @@ test "a reply that's taken back isn't in the next order" {
   with_server(() => {
     Replied { couple, smiths, .. } = set_up_replies()
     expect take_back(couple, smiths.id).status() == 204
-    expect couple.post("/meals/close", "").status() == 204
+    expect close_meals(couple).status() == 204
     expect couple.get("/order").body
       == `{"revision":1,"dishes":[{"dish":"Trout","total":1,"allergies":[["egg"]]},`
         + `{"dish":"Beef","total":0,"allergies":[]}]}`
@@ -1345,7 +1376,7 @@ test "a fresh reply inherits nothing from one that was taken back" {
     expect smiths.reply([accepts(smiths.guests[0])]).status() == 204
     expect answers_at(smiths.client.get("/invitation"), "guests")
       == [`"attending" null []`, no_answer]
-    expect is_refused(couple.post("/meals/close", ""), 409, "dish_missing")
+    expect is_refused(close_meals(couple), 409, "dish_missing")
   })
 }
 
@@ -1357,13 +1388,13 @@ test "taking back a reply clears a decline and its allergies, and a text that wa
       Says { ..declines(di), allergies: ["soy"] },
       accepts(cy, allergies: ["same as Ann"], may_remove: ["egg"]),
     ]
-    expect couple.post("/parties/{joneses.id}/reply", reply_body(card)).status() == 204
+    expect record_reply(couple, joneses.id, card).status() == 204
     expect couple.get("/meals/names").body == held_report([], [cy], ["same as Ann"])
 
     expect take_back(couple, joneses.id).status() == 204
     expect answers_at(couple.get("/wedding"), "parties.1.guests") == [no_answer, no_answer]
     expect couple.get("/meals/names").body == held_report([], [], [])
-    expect couple.post("/meals/close", "").status() == 204
+    expect close_meals(couple).status() == 204
   })
 }
 
@@ -1386,14 +1417,14 @@ test "a reply can't be taken back while meals are closed, and an unknown party i
   with_server(() => {
     Replied { couple, smiths, beef, .. } = set_up_replies()
     silent = invite(couple, "Foxes", ["Al"])
-    expect couple.post("/meals/close", "").status() == 204
+    expect close_meals(couple).status() == 204
     (plan, order) = (couple.get("/wedding").body, couple.get("/order").body)
     expect is_refused(take_back(couple, smiths.id), 409, "meals_closed")
     expect is_refused(take_back(couple, silent.id), 409, "meals_closed")
     expect is_refused(take_back(couple, "x"), 404, "no_such_party")
     expect couple.get("/wedding").body == plan and couple.get("/order").body == order
 
-    expect couple.post("/meals/reopen", "").status() == 204
+    expect reopen_meals(couple).status() == 204
     expect take_back(couple, silent.id).status() == 204
     expect take_back(couple, smiths.id).status() == 204
     expect couple.delete("/dishes/{beef}").status() == 204
@@ -1405,7 +1436,7 @@ test "only its own couple can take back a party's reply" {
     Replied { couple, smiths, joneses, .. } = set_up_replies()
     before = couple.get("/wedding").body
     expect take_back(anonymous(), smiths.id).status() == 401
-    for outsider in [smiths.client, joneses.client, signed_in("cook", issue(couple, "caterer"))] {
+    for outsider in [smiths.client, joneses.client, add_caterer(couple)] {
       expect is_refused(take_back(outsider, smiths.id), 403, "wrong_role")
     }
 
@@ -1422,7 +1453,7 @@ test "a decline whose seat is gone can be taken back once that guest's table is 
     blocked = if code == "kept_apart" {
       seat(couple, di, tables[0])
     } else {
-      couple.patch("/tables/{tables[0]}", `{"seats":1}`)
+      resize_table(couple, tables[0], 1)
     }
 
     expect blocked.status() == 204
@@ -1431,7 +1462,7 @@ test "a decline whose seat is gone can be taken back once that guest's table is 
     expect is_refused(take_back(smiths.client, smiths.id), 403, "wrong_role")
     expect couple.get("/wedding").body == before
 
-    expect couple.delete("/guests/{ann}/seat").status() == 204
+    expect unseat(couple, ann).status() == 204
     expect take_back(couple, smiths.id).status() == 204
     expect answers_at(smiths.client.get("/invitation"), "guests") == [no_answer, no_answer]
   })
@@ -1551,7 +1582,7 @@ test "every DELETE works with no body, an empty one or an empty object, whatever
 // text is held, so those requests can close meals again.
 fn set_up_customer(name: Str) -> Customer {
   couple = start_wedding(name)
-  caterer = signed_in("{name}-cook", issue(couple, "caterer"))
+  caterer = add_caterer(couple)
   (dish, _) = (add_dish(couple, "{name}pie"), add_dish(couple, "{name}soup"))
   members = ["senior", "junior", "cousin", "aunt"].map(member => "{name} {member}")
   party = invite(couple, "{name}-family", members)
@@ -1562,23 +1593,20 @@ fn set_up_customer(name: Str) -> Customer {
   spares = [issue(couple, "couple"), couple.post("/tokens", party_token(party.id, "{name} junior"))]
   limited = json.object().put("parties", [party.id]).put("tables", [first])
   for reply in [
-    couple.patch("/guests/{cousin}", named("{name} niece")),
+    rename_guest(couple, cousin, "{name} niece"),
     seat(couple, senior, first),
     seat(couple, junior, second),
-    couple.post("/keep-apart", pair(senior, junior)),
+    keep_apart(couple, senior, junior),
     couple.post("/seating/suggest", limited.put("awaited", true).finish()),
-    couple.post("/swaps", pair(senior, junior)),
+    swap_guests(couple, senior, junior),
     Hall { couple }.move(["{senior} {second} {second}"]),
     party.reply([declines(senior)]),
     take_back(couple, party.id),
     party.reply([accepts(senior, dish, ["{name}berries"]), declines(cousin)]),
-    couple.post("/parties/{party.id}/reply", reply_body([
-      accepts(junior, dish),
-      accepts(aunt, dish),
-    ])),
-    couple.post("/meals/close", ""),
+    record_reply(couple, party.id, [accepts(junior, dish), accepts(aunt, dish)]),
+    close_meals(couple),
     caterer.get("/order"),
-    couple.post("/meals/reopen", ""),
+    reopen_meals(couple),
   ] {
     expect reply.status() < 300
   }
@@ -1604,7 +1632,7 @@ fn set_up_with_held_dish(name: Str) -> Customer {
   couple = customer.people[0]
   _ = add_dish(couple, "Plate for {name}")
   expect close_allowing(couple, ["Plate for {name}"]).status() == 204
-  expect couple.post("/meals/reopen", "").status() == 204
+  expect reopen_meals(couple).status() == 204
   customer
 }
 
@@ -1621,7 +1649,7 @@ test "no sequence of requests breaks a rule or gets a 500" (seed: request_search
 test "neither a caterer nor another party can tell that a party has replied" {
   two_worlds.run(with_server, worlds => {
     Feud { couple, smiths, joneses, ann, .. } = set_up_feud()
-    (cook, beef) = (signed_in("cook", issue(couple, "caterer")), add_dish(couple, "Beef"))
+    (cook, beef) = (add_caterer(couple), add_dish(couple, "Beef"))
     _ = worlds.secretly(
       owner: smiths.client,
       outsiders: [cook, joneses.client, anonymous()],
@@ -1629,7 +1657,7 @@ test "neither a caterer nor another party can tell that a party has replied" {
     )
 
     for (outsider, status) in [(cook, 403), (joneses.client, 403), (anonymous(), 401)] {
-      refused = outsider.post("/parties/{smiths.id}/reply", reply_body([accepts(ann)]))
+      refused = record_reply(outsider, smiths.id, [accepts(ann)])
       expect refused.status() == status
       expect take_back(outsider, smiths.id).status() == status
     }
@@ -1639,11 +1667,11 @@ test "neither a caterer nor another party can tell that a party has replied" {
 test "neither a party nor a caterer can tell that another guest's name holds an allergy" {
   two_worlds.run(with_server, worlds => {
     Feud { couple, smiths, ann, di, .. } = set_up_feud()
-    (cook, beef) = (signed_in("cook", issue(couple, "caterer")), add_dish(couple, "Beef"))
+    (cook, beef) = (add_caterer(couple), add_dish(couple, "Beef"))
     _ = worlds.secretly(
       owner: couple,
       outsiders: [smiths.client, cook],
-      () => couple.patch("/guests/{di}", named("Di Brazil")),
+      () => rename_guest(couple, di, "Di Brazil"),
     )
     expect smiths.reply([accepts(ann, beef, ["Brazil nuts"])]).status() == 204
     for outsider in [smiths.client, cook] { expect close_allowing(outsider, []).status() == 403 }
@@ -1659,11 +1687,11 @@ test "a party can't tell how its members are seated, or whom they're kept from" 
     _ = worlds.secretly(owner: couple, outsiders: [smiths.client, joneses.client], () => {
       match secret {
         :move => seat(couple, ann, tables[2])
-        :unseat => couple.delete("/guests/{ann}/seat")
+        :unseat => unseat(couple, ann)
         :list_of_moves =>
           Hall { couple }.move(["{ann} {tables[0]} -", "{di} {tables[1]} {tables[0]}"])
-        :new_rule => couple.post("/keep-apart", pair(bob, di))
-        :removed_rule => couple.delete("/keep-apart/{rule}")
+        :new_rule => keep_apart(couple, bob, di)
+        :removed_rule => remove_rule(couple, rule)
         :new_table => couple.post("/tables", `{"name":"Porch","seats":1}`)
       }
     })
@@ -1685,7 +1713,7 @@ test "a guest who must ask the couple can't tell a keep-apart rule from a full t
   two_worlds.run(with_server, worlds => {
     Feud { couple, joneses, ann, bob, di, tables, .. } = set_up_feud()
     expect joneses.reply([declines(di)]).status() == 204
-    expect couple.patch("/tables/{tables[1]}", `{"seats":1}`).status() == 204
+    expect resize_table(couple, tables[1], 1).status() == 204
     _ = worlds.secretly_either(
       owner: couple,
       outsiders: [joneses.client],
@@ -1704,7 +1732,7 @@ test "another member's declining makes room at a full table, but doesn't get aro
     blocked = if is_for_rule {
       seat(couple, di, tables[0])
     } else {
-      couple.patch("/tables/{tables[0]}", `{"seats":1}`)
+      resize_table(couple, tables[0], 1)
     }
 
     expect blocked.status() == 204
@@ -1718,19 +1746,15 @@ test "a caterer can't tell from a closed order whose plate is whose, or what a g
   is_about_names = each(false, true)
   two_worlds.run(with_server, worlds => {
     Feud { couple, smiths, ann, bob, .. } = set_up_feud()
-    (cook, beef) = (signed_in("cook", issue(couple, "caterer")), add_dish(couple, "Beef"))
+    (cook, beef) = (add_caterer(couple), add_dish(couple, "Beef"))
     as_told = [accepts(ann, beef, ["nuts"]), accepts(bob, beef, ["kiwi"])]
     traded = [accepts(ann, beef, ["kiwi"]), accepts(bob, beef, ["nuts"])]
     expect smiths.reply(as_told).status() == 204
     _ = worlds.secretly(owner: couple, outsiders: [cook], () => {
-      if is_about_names {
-        couple.patch("/guests/{ann}", named("Zoe"))
-      } else {
-        smiths.reply(traded)
-      }
+      if is_about_names { rename_guest(couple, ann, "Zoe") } else { smiths.reply(traded) }
     })
 
-    expect couple.post("/meals/close", "").status() == 204
+    expect close_meals(couple).status() == 204
     expect cook.get("/order").int_at("dishes.0.allergies.size") == 2
     expect is_refused(cook.delete("/dishes/{beef}"), 403, "wrong_role")
   })
@@ -1740,12 +1764,12 @@ test "whatever fails, a swap that's retried happens once, and whole" {
   with_server(() => {
     Feud { couple, ann, di, .. } = set_up_feud()
     keyed = couple.with_header("idempotency-key", "swap")
-    first_try = simulate(() => keyed.post("/swaps", pair(ann, di)))
+    first_try = simulate(() => swap_guests(keyed, ann, di))
     if first_try.end is :status(204) {
       expect couple.get("/wedding").text_at("tables.1.guests.0") == ann
     }
 
-    expect keyed.post("/swaps", pair(ann, di)).status() == 204
+    expect swap_guests(keyed, ann, di).status() == 204
     plan = couple.get("/wedding")
     expect plan.json_at("tables.1.guests") == json.encode([ann])
       and plan.text_at("tables.0.guests.1") == di
