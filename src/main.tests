@@ -473,6 +473,22 @@ test "when a move and a changed reply race for one table, only one gets it" {
 
 // ## A list of moves
 
+// Each move is a guest, the table that they leave and the one that they go to, with "-" for no
+// table, as in "{guest} {table} -".
+fn moves_json(moves: [Text]) -> Text {
+  objects = moves.map(move => {
+    ids = move.words().map(id => if id == "-" { "null" } else { json.quote(id) })
+    [guest, from, to] = ids else panic("a move has 3 words")
+    "\{\"guest\":{guest},\"from\":{from},\"to\":{to}}"
+  })
+
+  "[{objects.join(",")}]"
+}
+
+fn move_guests(caller: TestClient, moves: [Text]) -> Reply {
+  caller.post("/seating/moves", "\{\"moves\":{moves_json(moves)}}")
+}
+
 // A wedding whose guests, parties and tables are known by name. Everyone has accepted with a dish.
 data Hall {
   couple: TestClient,
@@ -503,24 +519,12 @@ fn Hall.keep_apart(self, first: Str, second: Str) -> Text {
   keep_apart(@couple, @ids[first], @ids[second]).text_at("id")
 }
 
-// "-" is null, and a name that the hall doesn't know is sent as it is.
-fn Hall.id_json(self, name: Str) -> Text {
-  if name == "-" { "null" } else { json.quote(@ids.get(name) else name) }
+// Puts an id in place of each word that's the name of one of its guests or tables.
+fn Hall.with_ids(self, moves: [Text]) -> List<Text> {
+  moves.map(move => move.words().map(word => copy @ids.get(word) else word).join(" "))
 }
 
-// Each move is a guest, the table that they leave and the one that they go to, as in "Ann A -".
-fn Hall.moves_json(self, moves: [Text]) -> Text {
-  objects = moves.map(move => {
-    [guest, from, to] = move.words().map(name => @id_json(name)) else panic("a move has 3 words")
-    "\{\"guest\":{guest},\"from\":{from},\"to\":{to}}"
-  })
-
-  "[{objects.join(",")}]"
-}
-
-fn Hall.moves_body(self, moves: [Text]) -> Text { "\{\"moves\":{@moves_json(moves)}}" }
-
-fn Hall.move(self, moves: [Text]) -> Reply { @couple.post("/seating/moves", @moves_body(moves)) }
+fn Hall.move(self, moves: [Text]) -> Reply { move_guests(@couple, @with_ids(moves)) }
 
 fn Hall.expect_seated(self, tables: [List<Text>]) {
   plan = @couple.get("/wedding")
@@ -580,8 +584,8 @@ test "a list of moves takes the couple, a well-formed body and their own guests 
     }
 
     for outsider in [hall.parties["Ann"].client, add_caterer(hall.couple)] {
-      for moves in [hall.moves_body(["Ann A -"]), hall.moves_body(["Ann A B", "Ann A C"])] {
-        expect is_refused(outsider.post("/seating/moves", moves), 403, "wrong_role")
+      for moves in [hall.with_ids(["Ann A -"]), hall.with_ids(["Ann A B", "Ann A C"])] {
+        expect is_refused(move_guests(outsider, moves), 403, "wrong_role")
       }
     }
 
@@ -626,20 +630,31 @@ test "whatever fails, a list of moves is made whole or not at all" {
   with_server(() => {
     hall = set_up_hall([("A", 2), ("B", 2)], [["Ann", "Bob"]])
     keyed = hall.couple.with_header("idempotency-key", "moves")
-    body = hall.moves_body(["Ann - A", "Bob - B"])
-    first_try = simulate(() => keyed.post("/seating/moves", body))
+    moves = hall.with_ids(["Ann - A", "Bob - B"])
+    first_try = simulate(() => move_guests(keyed, moves))
     is_made = first_try.end is :status(204)
       or hall.couple.get("/wedding").int_at("tables.0.guests.size") > 0
     hall.expect_seated(if is_made { [["Ann"], ["Bob"]] } else { [[], []] })
 
-    expect keyed.post("/seating/moves", body).status() == 204
+    expect move_guests(keyed, moves).status() == 204
     hall.expect_seated([["Ann"], ["Bob"]])
   })
 }
 
 // ## Suggestions
 
-fn Hall.suggest(self, body: Str) -> Reply { @couple.post("/seating/suggest", body) }
+fn suggest(caller: TestClient, body: Str) -> Reply { caller.post("/seating/suggest", body) }
+
+// Each of `left_out` is a party and its reason.
+fn expect_suggested(couple: TestClient, body: Str, moves: [Text], left_out: [(Text, Text)]) {
+  reasons = left_out.map(((party, reason)) => {
+    json.object().put("party", party).put("reason", reason).finish()
+  })
+
+  reply = suggest(couple, body)
+  expect reply.status() == 200
+  expect reply.body == "\{\"moves\":{moves_json(moves)},\"left_out\":[{reasons.join(",")}]}"
+}
 
 fn Hall.only_tables(self, names: [Text]) -> Text {
   json.object().put("tables", names.map(name => copy @ids[name])).finish()
@@ -653,12 +668,10 @@ fn Hall.only_parties(self, names: [Text]) -> Text {
 fn Hall.expect_suggested(self, body: Str, moves: [Text], left_out: [Text]) {
   reasons = left_out.map(entry => {
     [name, reason] = entry.words().list() else panic("an entry has 2 words")
-    json.object().put("party", @parties[name].id).put("reason", reason).finish()
+    (copy @parties[name].id, copy reason)
   })
 
-  reply = @suggest(body)
-  expect reply.status() == 200
-  expect reply.body == "\{\"moves\":{@moves_json(moves)},\"left_out\":[{reasons.join(",")}]}"
+  expect_suggested(@couple, body, @with_ids(moves), reasons)
 }
 
 fn set_up_empty_hall() -> Hall {
@@ -701,7 +714,7 @@ test "a suggestion keeps to the tables and parties that are listed, in any order
     hall.expect_suggested(`{"tables":[]}`, [], nobody)
     hall.expect_suggested(`{"parties":[]}`, [], [])
     for everything in [hall.only_tables(["B", "A", "B"]), `{"tables":null,"parties":null}`] {
-      expect hall.suggest(everything).body == hall.suggest(`{}`).body
+      expect suggest(hall.couple, everything).body == suggest(hall.couple, `{}`).body
     }
   })
 }
@@ -770,18 +783,22 @@ test "a suggestion takes the couple, a well-formed body and their own parties an
     max = start_wedding("max")
     strangers = json.object().put("parties", [invite(max, "Foxes", ["Al"]).id])
     _ = add_table(max, 1)
-    expect max.post("/seating/suggest", `{"awaited":true}`).int_at("moves.size") == 1
+    expect suggest(max, `{"awaited":true}`).int_at("moves.size") == 1
     hall.expect_suggested(`{"awaited":true}`, [], [])
-    expect is_refused(hall.suggest(strangers.finish()), 404, "no_such_party")
-    expect is_refused(hall.suggest(`{"tables":["x"],"parties":["x"]}`), 404, "no_such_party")
-    expect is_refused(hall.suggest(`{"tables":["x"],"parties":[]}`), 404, "no_such_table")
+    expect is_refused(suggest(hall.couple, strangers.finish()), 404, "no_such_party")
+    expect is_refused(
+      suggest(hall.couple, `{"tables":["x"],"parties":["x"]}`),
+      404,
+      "no_such_party",
+    )
+    expect is_refused(suggest(hall.couple, `{"tables":["x"],"parties":[]}`), 404, "no_such_table")
     for body in [`{"awaited":"yes"}`, `{"tables":"all"}`, `{"table":[]}`, ""] {
-      expect hall.suggest(body).status() == 400
+      expect suggest(hall.couple, body).status() == 400
     }
 
     for outsider in [hall.parties["Ann"].client, add_caterer(hall.couple)] {
       for body in [`{}`, `{"parties":["x"]}`] {
-        expect is_refused(outsider.post("/seating/suggest", body), 403, "wrong_role")
+        expect is_refused(suggest(outsider, body), 403, "wrong_role")
       }
     }
   })
@@ -1407,9 +1424,8 @@ test "a guest whose reply is taken back keeps their table, or is suggested one o
     expect take_back(couple, smiths.id).status() == 204
     expect couple.get("/wedding").text_at("parties.0.guests.0.table") == table
 
-    hall = Hall { couple }
-    hall.expect_suggested(`{}`, ["{cy} - {table}"], [])
-    hall.expect_suggested(`{"awaited":true}`, [bob, cy, di].map(id => "{id} - {table}"), [])
+    expect_suggested(couple, `{}`, ["{cy} - {table}"], [])
+    expect_suggested(couple, `{"awaited":true}`, [bob, cy, di].map(id => "{id} - {table}"), [])
   })
 }
 
@@ -1597,9 +1613,9 @@ fn set_up_customer(name: Str) -> Customer {
     seat(couple, senior, first),
     seat(couple, junior, second),
     keep_apart(couple, senior, junior),
-    couple.post("/seating/suggest", limited.put("awaited", true).finish()),
+    suggest(couple, limited.put("awaited", true).finish()),
     swap_guests(couple, senior, junior),
-    Hall { couple }.move(["{senior} {second} {second}"]),
+    move_guests(couple, ["{senior} {second} {second}"]),
     party.reply([declines(senior)]),
     take_back(couple, party.id),
     party.reply([accepts(senior, dish, ["{name}berries"]), declines(cousin)]),
@@ -1689,7 +1705,7 @@ test "a party can't tell how its members are seated, or whom they're kept from" 
         :move => seat(couple, ann, tables[2])
         :unseat => unseat(couple, ann)
         :list_of_moves =>
-          Hall { couple }.move(["{ann} {tables[0]} -", "{di} {tables[1]} {tables[0]}"])
+          move_guests(couple, ["{ann} {tables[0]} -", "{di} {tables[1]} {tables[0]}"])
         :new_rule => keep_apart(couple, bob, di)
         :removed_rule => remove_rule(couple, rule)
         :new_table => couple.post("/tables", `{"name":"Porch","seats":1}`)
