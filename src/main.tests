@@ -388,34 +388,59 @@ fn keep_apart(caller: TestClient, first: Str, second: Str) -> Reply {
 
 fn remove_rule(caller: TestClient, rule: Str) -> Reply { caller.delete("/keep-apart/{rule}") }
 
-// Ann and Di must be kept apart. Ann and Bob sit at the first table, and Di at the second.
-data Feud {
+// A small wedding that has a caterer and the dish Trout. The Smiths are Ann Smith and Bob Smith,
+// and Di Jones is a party of one.
+data Desk {
   couple: TestClient,
+  cook: TestClient,
+  trout: Text,
   smiths: Party,
   joneses: Party,
   ann: Text,
   bob: Text,
   di: Text,
-  tables: List<Text>,
-  rule: Text,
+  tables: List<Text> = [],
+  rules: List<Text> = [],
 }
 
-fn set_up_feud() -> Feud {
-  kim = start_wedding("kim")
-  (smiths, joneses) = (invite(kim, "Smiths", ["Ann", "Bob"]), invite(kim, "Joneses", ["Di"]))
+// Nobody has replied, and there are no tables.
+fn set_up_desk() -> Desk {
+  couple = start_wedding("kim")
+  (cook, trout) = (add_caterer(couple), add_dish(couple, "Trout"))
+  smiths = invite(couple, "Smiths", ["Ann Smith", "Bob Smith"])
+  joneses = invite(couple, "Joneses", ["Di Jones"])
   (ann, bob, di) = (smiths.guests[0], smiths.guests[1], joneses.guests[0])
-  tables = List.filled_by(3, _ => add_table(kim, 8))
+  Desk { couple, cook, trout, smiths, joneses, ann, bob, di }
+}
+
+// Ann and Di must be kept apart. Of three tables, Ann and Bob sit at the first and Di at the
+// second.
+fn set_up_feud() -> Desk {
+  desk = set_up_desk()
+  Desk { couple, ann, bob, di, .. } = desk
+  tables = List.filled_by(3, _ => add_table(couple, 8))
   for (guest, at) in [(ann, 0), (bob, 0), (di, 1)] {
-    expect seat(kim, guest, tables[at]).status() == 204
+    expect seat(couple, guest, tables[at]).status() == 204
   }
 
-  rule = keep_apart(kim, ann, di).text_at("id")
-  Feud { couple: kim, smiths, joneses, ann, bob, di, tables, rule }
+  Desk { ..desk, tables, rules: [keep_apart(couple, ann, di).text_at("id")] }
+}
+
+// Ann and Di have chosen Trout, and the couple has recorded that Bob chose a second dish, Beef. Cy
+// has been added to the Joneses, and hasn't replied.
+fn set_up_replies() -> Desk {
+  var desk = set_up_desk()
+  Desk { couple, trout, smiths, joneses, ann, bob, di, .. } = copy desk
+  expect smiths.reply([accepts(ann, trout, ["nuts"])]).status() == 204
+  expect record_reply(couple, smiths.id, [accepts(bob, add_dish(couple, "Beef"))]).status() == 204
+  expect joneses.reply([accepts(di, trout, ["egg"])]).status() == 204
+  desk.joneses.guests.push(add_guest(couple, joneses.id, "Cy Jones").text_at("id"))
+  desk
 }
 
 test "a move, a swap or a new rule that would put a pair together is refused" {
   with_server(() => {
-    Feud { couple, ann, bob, di, tables, .. } = set_up_feud()
+    Desk { couple, ann, bob, di, tables, .. } = set_up_feud()
     before = couple.get("/wedding").body
     expect is_refused(seat(couple, di, tables[0]), 409, "kept_apart")
     expect is_refused(swap_guests(couple, bob, di), 409, "kept_apart")
@@ -431,7 +456,7 @@ test "a move, a swap or a new rule that would put a pair together is refused" {
 
 test "a changed reply that would put a pair together is refused, and only the couple learns why" {
   with_server(() => {
-    Feud { couple, smiths, ann, di, tables, .. } = set_up_feud()
+    Desk { couple, smiths, ann, di, tables, .. } = set_up_feud()
     expect smiths.reply([declines(ann)]).status() == 204
     expect seat(couple, di, tables[0]).status() == 204
     expect is_refused(smiths.reply([accepts(ann)]), 409, "ask_the_couple")
@@ -444,7 +469,7 @@ test "a changed reply that would put a pair together is refused, and only the co
 
 test "a rule outlasts a new name, a removal and a power cut, until it's removed itself" {
   with_server(() => {
-    Feud { couple, joneses, ann, di, tables, rule, .. } = set_up_feud()
+    Desk { couple, joneses, ann, di, tables, rules, .. } = set_up_feud()
     expect rename_guest(couple, ann, "Annie").status() == 204
     expect is_refused(couple.delete("/guests/{ann}"), 409, "guest_has_rule")
     expect is_refused(couple.delete("/parties/{joneses.id}"), 409, "guest_has_rule")
@@ -453,14 +478,14 @@ test "a rule outlasts a new name, a removal and a power cut, until it's removed 
     start([])
     expect is_refused(seat(couple, di, tables[0]), 409, "kept_apart")
 
-    expect remove_rule(couple, rule).status() == 204
+    expect remove_rule(couple, rules[0]).status() == 204
     expect seat(couple, di, tables[0]).status() == 204
   })
 }
 
 test "when a move and a changed reply race for one table, only one gets it" {
   with_server(() => {
-    Feud { couple, smiths, ann, di, tables, .. } = set_up_feud()
+    Desk { couple, smiths, ann, di, tables, .. } = set_up_feud()
     expect smiths.reply([declines(ann)]).status() == 204
     (moved, replied) = simulate(
       only: [],
@@ -1103,25 +1128,15 @@ test "a name that races the closing isn't let through by another text's being al
 
 // ## Rewording an allergy
 
-// The Smiths are Ann Smith and Bob Smith, and the one dish is Trout.
-data Desk { couple: TestClient, smiths: Party, ann: Text, bob: Text, trout: Text }
-
-fn set_up_desk() -> Desk {
-  kim = start_wedding("kim")
-  (trout, smiths) = (add_dish(kim, "Trout"), invite(kim, "Smiths", ["Ann Smith", "Bob Smith"]))
-  Desk { couple: kim, smiths, ann: smiths.guests[0], bob: smiths.guests[1], trout }
-}
-
-fn Desk.expect_allergies(self, anns: List<Text>, bobs: List<Text> = []) {
-  plan = @couple.get("/wedding")
+fn expect_allergies(couple: TestClient, anns: List<Text>, bobs: List<Text> = []) {
+  plan = couple.get("/wedding")
   expect plan.json_at("parties.0.guests.0.allergies") == json.encode(anns)
   expect plan.json_at("parties.0.guests.1.allergies") == json.encode(bobs)
 }
 
 test "rewording an allergy doesn't erase one that was just reported" {
   with_server(() => {
-    desk = set_up_desk()
-    Desk { couple, smiths, ann, trout, .. } = desk
+    Desk { couple, smiths, ann, trout, .. } = set_up_desk()
     expect smiths.reply([accepts(ann, trout, ["Ann: nuts"])]).status() == 204
     expect smiths.reply([accepts(ann, trout, ["Ann: nuts", "sesame"])]).status() == 204
     stale_lists: List<List<Text>?> = [
@@ -1134,7 +1149,7 @@ test "rewording an allergy doesn't erase one that was just reported" {
       refused = record_reply(couple, smiths.id, [accepts(ann, trout, ["nuts"], may_remove)])
       expect is_refused(refused, 409, "allergy_would_be_lost")
       expect refused.contains("Read the allergies again")
-      desk.expect_allergies(["Ann: nuts", "sesame"])
+      expect_allergies(couple, ["Ann: nuts", "sesame"])
     }
 
     reworded = accepts(ann, trout, ["nuts", "sesame"], may_remove: ["Ann: nuts"])
@@ -1149,8 +1164,7 @@ test "rewording an allergy doesn't erase one that was just reported" {
 
 test "may_remove removes nothing itself, and order, repeats and other entries don't matter" {
   with_server(() => {
-    desk = set_up_desk()
-    Desk { couple, smiths, ann, trout, .. } = desk
+    Desk { couple, smiths, ann, trout, .. } = set_up_desk()
     expect smiths.reply([accepts(ann, trout, ["nuts", "egg", "nuts"])]).status() == 204
     expect record_reply(couple, smiths.id, [accepts(ann, trout, ["egg", "soy", "nuts"])]).status()
       == 204
@@ -1158,31 +1172,30 @@ test "may_remove removes nothing itself, and order, repeats and other entries do
       == 204
     odd: List<Text> = ["", "x".repeat(101)] + List.filled(21, "egg")
     expect record_reply(couple, smiths.id, [accepts(ann, trout, may_remove: odd)]).status() == 204
-    desk.expect_allergies(["egg", "soy", "nuts"])
+    expect_allergies(couple, ["egg", "soy", "nuts"])
 
     cleared = accepts(ann, trout, [], may_remove: ["nuts", "fish", "soy", "egg"])
     expect record_reply(couple, smiths.id, [cleared]).status() == 204
-    desk.expect_allergies([])
+    expect_allergies(couple, [])
   })
 }
 
 test "may_remove is for one guest, and neither a party's own reply nor taking one back needs it" {
   with_server(() => {
-    desk = set_up_desk()
-    Desk { couple, smiths, ann, bob, trout } = desk
+    Desk { couple, smiths, ann, bob, trout, .. } = set_up_desk()
     expect smiths.reply([accepts(ann, trout, ["nuts"]), accepts(bob, trout, ["egg"])]).status()
       == 204
     cleared = [accepts(ann, trout, [], may_remove: ["nuts", "egg"]), accepts(bob, trout, [])]
     expect is_refused(record_reply(couple, smiths.id, cleared), 409, "allergy_would_be_lost")
     expect close_meals(couple).status() == 204
     expect is_refused(record_reply(couple, smiths.id, cleared), 409, "meals_closed")
-    desk.expect_allergies(["nuts"], ["egg"])
+    expect_allergies(couple, ["nuts"], ["egg"])
 
     expect reopen_meals(couple).status() == 204
     expect smiths.reply([accepts(bob, trout, [])]).status() == 204
-    desk.expect_allergies(["nuts"], [])
+    expect_allergies(couple, ["nuts"], [])
     expect take_back(couple, smiths.id).status() == 204
-    desk.expect_allergies([], [])
+    expect_allergies(couple, [], [])
   })
 }
 
@@ -1203,7 +1216,7 @@ test "may_remove is a list of texts or null, and only the couple's reply has it"
 
 test "every other refusal of a reply comes before a lost allergy" {
   with_server(() => {
-    Feud { couple, smiths, ann, bob, di, tables, .. } = set_up_feud()
+    Desk { couple, smiths, ann, bob, di, tables, .. } = set_up_feud()
     expect smiths.reply([declines(ann), accepts(bob, allergies: ["nuts"])]).status() == 204
     losing = accepts(bob, allergies: [])
     expect is_refused(record_reply(smiths.client, smiths.id, [losing]), 403, "wrong_role")
@@ -1227,8 +1240,7 @@ test "every other refusal of a reply comes before a lost allergy" {
 
 test "an allergy that races a rewording is kept, whichever comes first" {
   with_server(() => {
-    desk = set_up_desk()
-    Desk { couple, smiths, ann, trout, .. } = desk
+    Desk { couple, smiths, ann, trout, .. } = set_up_desk()
     expect smiths.reply([accepts(ann, trout, ["Ann: nuts"])]).status() == 204
     (reported, reworded) = simulate(
       only: [],
@@ -1242,7 +1254,7 @@ test "an allergy that races a rewording is kept, whichever comes first" {
 
     expect reported.status() == 204
     expect reworded.status() == 204 or is_refused(reworded, 409, "allergy_would_be_lost")
-    desk.expect_allergies(["Ann: nuts", "sesame"])
+    expect_allergies(couple, ["Ann: nuts", "sesame"])
   })
 }
 
@@ -1333,20 +1345,6 @@ fn take_back(caller: TestClient, party_id: Str) -> Reply {
   caller.delete("/parties/{party_id}/reply")
 }
 
-// The Smiths, Ann and Bob, have both accepted. Of the Joneses, Cy has and Di hasn't replied.
-data Replied { couple: TestClient, smiths: Party, joneses: Party, beef: Text }
-
-fn set_up_replies() -> Replied {
-  kim = start_wedding("kim")
-  (trout, beef) = (add_dish(kim, "Trout"), add_dish(kim, "Beef"))
-  (smiths, joneses) = (invite(kim, "Smiths", ["Ann", "Bob"]), invite(kim, "Joneses", ["Cy", "Di"]))
-  (ann, bob, cy) = (smiths.guests[0], smiths.guests[1], joneses.guests[0])
-  expect smiths.reply([accepts(ann, trout, ["nuts"])]).status() == 204
-  expect record_reply(kim, smiths.id, [accepts(bob, beef)]).status() == 204
-  expect joneses.reply([accepts(cy, trout, ["egg"])]).status() == 204
-  Replied { couple: kim, smiths, joneses, beef }
-}
-
 // The attendance, dish and allergies of each guest in the list at `path`.
 fn answers_at(seen: Reply, path: Str) -> List<Text> {
   List.filled_by(seen.int_at("{path}.size"), i => {
@@ -1358,7 +1356,7 @@ const no_answer = `"awaited" null []`
 
 test "a reply that's taken back leaves its party awaited and others alone, even after a restart" {
   with_server(() => {
-    Replied { couple, smiths, .. } = set_up_replies()
+    Desk { couple, smiths, .. } = set_up_replies()
     before = couple.get("/wedding")
     expect take_back(couple, smiths.id).status() == 204
     (plan, invitation) = (couple.get("/wedding"), smiths.client.get("/invitation"))
@@ -1377,7 +1375,7 @@ test "a reply that's taken back leaves its party awaited and others alone, even 
 
 test "a reply that's taken back isn't in the next order" {
   with_server(() => {
-    Replied { couple, smiths, .. } = set_up_replies()
+    Desk { couple, smiths, .. } = set_up_replies()
     expect take_back(couple, smiths.id).status() == 204
     expect close_meals(couple).status() == 204
     expect couple.get("/order").body
@@ -1388,7 +1386,7 @@ test "a reply that's taken back isn't in the next order" {
 
 test "a fresh reply inherits nothing from one that was taken back" {
   with_server(() => {
-    Replied { couple, smiths, .. } = set_up_replies()
+    Desk { couple, smiths, .. } = set_up_replies()
     expect take_back(couple, smiths.id).status() == 204
     expect smiths.reply([accepts(smiths.guests[0])]).status() == 204
     expect answers_at(smiths.client.get("/invitation"), "guests")
@@ -1399,14 +1397,13 @@ test "a fresh reply inherits nothing from one that was taken back" {
 
 test "taking back a reply clears a decline and its allergies, and a text that was held" {
   with_server(() => {
-    Replied { couple, joneses, .. } = set_up_replies()
-    (cy, di) = (joneses.guests[0], joneses.guests[1])
+    Desk { couple, joneses, di, .. } = set_up_replies()
     card = [
-      Says { ..declines(di), allergies: ["soy"] },
-      accepts(cy, allergies: ["same as Ann"], may_remove: ["egg"]),
+      Says { ..declines(joneses.guests[1]), allergies: ["soy"] },
+      accepts(di, allergies: ["same as Ann"], may_remove: ["egg"]),
     ]
     expect record_reply(couple, joneses.id, card).status() == 204
-    expect couple.get("/meals/names").body == held_report([], [cy], ["same as Ann"])
+    expect couple.get("/meals/names").body == held_report([], [di], ["same as Ann"])
 
     expect take_back(couple, joneses.id).status() == 204
     expect answers_at(couple.get("/wedding"), "parties.1.guests") == [no_answer, no_answer]
@@ -1417,21 +1414,21 @@ test "taking back a reply clears a decline and its allergies, and a text that wa
 
 test "a guest whose reply is taken back keeps their table, or is suggested one only as awaited" {
   with_server(() => {
-    Replied { couple, smiths, joneses, .. } = set_up_replies()
-    [ann, bob, cy, di] = (smiths.guests + joneses.guests) else panic("four were invited")
-    table = add_table(couple, 4)
+    Desk { couple, smiths, joneses, ann, bob, di, .. } = set_up_replies()
+    (cy, table) = (joneses.guests[1], add_table(couple, 4))
     expect seat(couple, ann, table).status() == 204
     expect take_back(couple, smiths.id).status() == 204
     expect couple.get("/wedding").text_at("parties.0.guests.0.table") == table
 
-    expect_suggested(couple, `{}`, ["{cy} - {table}"], [])
-    expect_suggested(couple, `{"awaited":true}`, [bob, cy, di].map(id => "{id} - {table}"), [])
+    expect_suggested(couple, `{}`, ["{di} - {table}"], [])
+    expect_suggested(couple, `{"awaited":true}`, [bob, di, cy].map(id => "{id} - {table}"), [])
   })
 }
 
 test "a reply can't be taken back while meals are closed, and an unknown party is reported first" {
   with_server(() => {
-    Replied { couple, smiths, beef, .. } = set_up_replies()
+    Desk { couple, smiths, .. } = set_up_replies()
+    beef = couple.get("/wedding").text_at("menu.1.id")
     silent = invite(couple, "Foxes", ["Al"])
     expect close_meals(couple).status() == 204
     (plan, order) = (couple.get("/wedding").body, couple.get("/order").body)
@@ -1449,10 +1446,10 @@ test "a reply can't be taken back while meals are closed, and an unknown party i
 
 test "only its own couple can take back a party's reply" {
   with_server(() => {
-    Replied { couple, smiths, joneses, .. } = set_up_replies()
+    Desk { couple, cook, smiths, joneses, .. } = set_up_replies()
     before = couple.get("/wedding").body
     expect take_back(anonymous(), smiths.id).status() == 401
-    for outsider in [smiths.client, joneses.client, add_caterer(couple)] {
+    for outsider in [smiths.client, joneses.client, cook] {
       expect is_refused(take_back(outsider, smiths.id), 403, "wrong_role")
     }
 
@@ -1464,7 +1461,7 @@ test "only its own couple can take back a party's reply" {
 test "a decline whose seat is gone can be taken back once that guest's table is cleared" {
   code = each("kept_apart", "table_full")
   with_server(() => {
-    Feud { couple, smiths, ann, bob, di, tables, .. } = set_up_feud()
+    Desk { couple, smiths, ann, bob, di, tables, .. } = set_up_feud()
     expect smiths.reply([declines(ann), accepts(bob, allergies: ["nuts"])]).status() == 204
     blocked = if code == "kept_apart" {
       seat(couple, di, tables[0])
@@ -1486,7 +1483,7 @@ test "a decline whose seat is gone can be taken back once that guest's table is 
 
 test "when taking back a decline and a move race for one table, only one gets it" {
   with_server(() => {
-    Feud { couple, smiths, ann, bob, di, tables, .. } = set_up_feud()
+    Desk { couple, smiths, ann, bob, di, tables, .. } = set_up_feud()
     expect smiths.reply([declines(ann)]).status() == 204
     (moved, taken) = simulate(
       only: [],
@@ -1500,7 +1497,8 @@ test "when taking back a decline and a move race for one table, only one gets it
 
 test "whatever fails, a reply is taken back whole, and a late retry doesn't erase a fresh one" {
   with_server(() => {
-    Replied { couple, smiths, beef, .. } = set_up_replies()
+    Desk { couple, smiths, ann, .. } = set_up_replies()
+    beef = couple.get("/wedding").text_at("menu.1.id")
     keyed = couple.with_header("idempotency-key", "take back")
     before = smiths.client.get("/invitation").body
     first_try = simulate(() => take_back(keyed, smiths.id))
@@ -1510,7 +1508,7 @@ test "whatever fails, a reply is taken back whole, and a late retry doesn't eras
     }
 
     expect take_back(keyed, smiths.id).status() == 204
-    expect smiths.reply([accepts(smiths.guests[0], beef)]).status() == 204
+    expect smiths.reply([accepts(ann, beef)]).status() == 204
     expect take_back(keyed, smiths.id).status() == 204
     expect answers_at(smiths.client.get("/invitation"), "guests")
       == ["\"attending\" \"{beef}\" []", no_answer]
@@ -1521,7 +1519,7 @@ test "whatever fails, a reply is taken back whole, and a late retry doesn't eras
 
 test "a DELETE that names one guest, or a wedding, is refused and removes nothing" {
   with_server(() => {
-    Replied { couple, smiths, .. } = set_up_replies()
+    Desk { couple, smiths, .. } = set_up_replies()
     before = couple.get("/wedding").body
     only_bob = "\{\"guests\":[\{\"id\":\"{smiths.guests[1]}\"}]}"
     expect couple.call("DELETE", "/parties/{smiths.id}/reply", only_bob).status() == 400
@@ -1535,14 +1533,14 @@ test "a DELETE that names one guest, or a wedding, is refused and removes nothin
 
 // Returns the couple, and a path for each DELETE route, in an order in which they all succeed.
 fn set_up_removals() -> (TestClient, List<Text>) {
-  Feud { couple, smiths, joneses, ann, bob, tables, rule, .. } = set_up_feud()
+  Desk { couple, trout, smiths, joneses, ann, bob, tables, rules, .. } = set_up_feud()
   expect smiths.reply([accepts(ann, allergies: ["nuts"]), accepts(bob)]).status() == 204
   removals: List<(Text, Text)> = [
     ("/parties/:id/reply", smiths.id),
     ("/guests/:id/seat", ann),
-    ("/keep-apart/:id", rule),
+    ("/keep-apart/:id", rules[0]),
     ("/tables/:id", tables[0]),
-    ("/dishes/:id", add_dish(couple, "Trout")),
+    ("/dishes/:id", trout),
     ("/guests/:id", bob),
     ("/parties/:id", joneses.id),
     ("/tokens/:id", issue(couple, "caterer").text_at("id")),
@@ -1664,12 +1662,11 @@ test "no sequence of requests breaks a rule or gets a 500" (seed: request_search
 
 test "neither a caterer nor another party can tell that a party has replied" {
   two_worlds.run(with_server, worlds => {
-    Feud { couple, smiths, joneses, ann, .. } = set_up_feud()
-    (cook, beef) = (add_caterer(couple), add_dish(couple, "Beef"))
+    Desk { couple, cook, trout, smiths, joneses, ann, .. } = set_up_feud()
     _ = worlds.secretly(
       owner: smiths.client,
       outsiders: [cook, joneses.client, anonymous()],
-      () => smiths.reply([accepts(ann, beef, ["nuts"])]),
+      () => smiths.reply([accepts(ann, trout, ["nuts"])]),
     )
 
     for (outsider, status) in [(cook, 403), (joneses.client, 403), (anonymous(), 401)] {
@@ -1682,14 +1679,13 @@ test "neither a caterer nor another party can tell that a party has replied" {
 
 test "neither a party nor a caterer can tell that another guest's name holds an allergy" {
   two_worlds.run(with_server, worlds => {
-    Feud { couple, smiths, ann, di, .. } = set_up_feud()
-    (cook, beef) = (add_caterer(couple), add_dish(couple, "Beef"))
+    Desk { couple, cook, trout, smiths, ann, di, .. } = set_up_feud()
     _ = worlds.secretly(
       owner: couple,
       outsiders: [smiths.client, cook],
       () => rename_guest(couple, di, "Di Brazil"),
     )
-    expect smiths.reply([accepts(ann, beef, ["Brazil nuts"])]).status() == 204
+    expect smiths.reply([accepts(ann, trout, ["Brazil nuts"])]).status() == 204
     for outsider in [smiths.client, cook] { expect close_allowing(outsider, []).status() == 403 }
   })
 }
@@ -1699,7 +1695,7 @@ type SeatingSecret = move | unseat | list_of_moves | new_rule | removed_rule | n
 test "a party can't tell how its members are seated, or whom they're kept from" {
   secret = each(SeatingSecret.all)
   two_worlds.run(with_server, worlds => {
-    Feud { couple, smiths, joneses, ann, bob, di, tables, rule } = set_up_feud()
+    Desk { couple, smiths, joneses, ann, bob, di, tables, rules, .. } = set_up_feud()
     _ = worlds.secretly(owner: couple, outsiders: [smiths.client, joneses.client], () => {
       match secret {
         :move => seat(couple, ann, tables[2])
@@ -1707,7 +1703,7 @@ test "a party can't tell how its members are seated, or whom they're kept from" 
         :list_of_moves =>
           move_guests(couple, ["{ann} {tables[0]} -", "{di} {tables[1]} {tables[0]}"])
         :new_rule => keep_apart(couple, bob, di)
-        :removed_rule => remove_rule(couple, rule)
+        :removed_rule => remove_rule(couple, rules[0])
         :new_table => couple.post("/tables", `{"name":"Porch","seats":1}`)
       }
     })
@@ -1727,7 +1723,7 @@ test "a party can't tell how its members are seated, or whom they're kept from" 
 // Di is a party of one. A larger party can learn more, as the next test shows.
 test "a guest who must ask the couple can't tell a keep-apart rule from a full table" {
   two_worlds.run(with_server, worlds => {
-    Feud { couple, joneses, ann, bob, di, tables, .. } = set_up_feud()
+    Desk { couple, joneses, ann, bob, di, tables, .. } = set_up_feud()
     expect joneses.reply([declines(di)]).status() == 204
     expect resize_table(couple, tables[1], 1).status() == 204
     _ = worlds.secretly_either(
@@ -1743,7 +1739,7 @@ test "a guest who must ask the couple can't tell a keep-apart rule from a full t
 test "another member's declining makes room at a full table, but doesn't get around a rule" {
   is_for_rule = each(false, true)
   with_server(() => {
-    Feud { couple, smiths, ann, bob, di, tables, .. } = set_up_feud()
+    Desk { couple, smiths, ann, bob, di, tables, .. } = set_up_feud()
     expect smiths.reply([declines(ann)]).status() == 204
     blocked = if is_for_rule {
       seat(couple, di, tables[0])
@@ -1761,10 +1757,9 @@ test "another member's declining makes room at a full table, but doesn't get aro
 test "a caterer can't tell from a closed order whose plate is whose, or what a guest is called" {
   is_about_names = each(false, true)
   two_worlds.run(with_server, worlds => {
-    Feud { couple, smiths, ann, bob, .. } = set_up_feud()
-    (cook, beef) = (add_caterer(couple), add_dish(couple, "Beef"))
-    as_told = [accepts(ann, beef, ["nuts"]), accepts(bob, beef, ["kiwi"])]
-    traded = [accepts(ann, beef, ["kiwi"]), accepts(bob, beef, ["nuts"])]
+    Desk { couple, cook, trout, smiths, ann, bob, .. } = set_up_feud()
+    as_told = [accepts(ann, trout, ["nuts"]), accepts(bob, trout, ["kiwi"])]
+    traded = [accepts(ann, trout, ["kiwi"]), accepts(bob, trout, ["nuts"])]
     expect smiths.reply(as_told).status() == 204
     _ = worlds.secretly(owner: couple, outsiders: [cook], () => {
       if is_about_names { rename_guest(couple, ann, "Zoe") } else { smiths.reply(traded) }
@@ -1772,13 +1767,13 @@ test "a caterer can't tell from a closed order whose plate is whose, or what a g
 
     expect close_meals(couple).status() == 204
     expect cook.get("/order").int_at("dishes.0.allergies.size") == 2
-    expect is_refused(cook.delete("/dishes/{beef}"), 403, "wrong_role")
+    expect is_refused(cook.delete("/dishes/{trout}"), 403, "wrong_role")
   })
 }
 
 test "whatever fails, a swap that's retried happens once, and whole" {
   with_server(() => {
-    Feud { couple, ann, di, .. } = set_up_feud()
+    Desk { couple, ann, di, .. } = set_up_feud()
     keyed = couple.with_header("idempotency-key", "swap")
     first_try = simulate(() => swap_guests(keyed, ann, di))
     if first_try.end is :status(204) {
