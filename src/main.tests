@@ -3,41 +3,22 @@ import json
 import tasks
 import server/access_test { Customer }
 import server/request_search
-import server/two_worlds
 import server/scenarios {
-  BodyType, Reply, TestClient, anonymous, as_user, count_writes_containing, power_loss,
-  served_routes, set_disk_fault, start, stored_rows, wait,
+  BodyType, Reply, TestClient, anonymous, count_writes_containing, power_loss, served_routes,
+  set_disk_fault, start, stored_rows, wait,
 }
+import server/two_worlds
 import ./wedding { Allergy }
+import ./scenes/helpers/requests {
+  Party, Says, accepts, add_caterer, add_dish, add_guest, add_table, close_allowing, close_meals,
+  declines, expect_suggested, held_report, invite, is_refused, issue, keep_apart, move_guests,
+  named, party_token, record_reply, remove_rule, rename_dish, rename_guest, reopen_meals,
+  reply_body, resize_table, seat, signed_in, start_wedding, suggest, swap_guests, take_back, unseat,
+}
 
 with scenarios
 
 fn with_server(scene: fn()) { scenarios.run(main, scene) }
-
-fn signed_in(name: Str, reply: Reply) -> TestClient {
-  as_user(name).with_header("authorization", "Bearer {reply.text_at("token")}")
-}
-
-fn named(name: Str) -> Text { json.object().put("name", name).finish() }
-
-fn start_wedding(name: Str) -> TestClient {
-  signed_in(name, anonymous().post("/weddings", named(name)))
-}
-
-fn issue(couple: TestClient, role: Str) -> Reply {
-  couple.post(
-    "/tokens",
-    json.object().put("role", role).put("label", "{couple.name} {role}").finish(),
-  )
-}
-
-fn add_caterer(couple: TestClient) -> TestClient {
-  signed_in("{couple.name}-cook", issue(couple, "caterer"))
-}
-
-fn is_refused(reply: Reply, status: Int, code: Str) -> Bool {
-  reply.status() == status and reply.text_at("error") == code
-}
 
 // ## Weddings and tokens
 
@@ -108,29 +89,6 @@ test "removing a wedding removes its tokens, and leaves other weddings" {
 
 // ## The guest list
 
-data Party { id: Text, client: TestClient, guests: List<Text> }
-
-fn invite(couple: TestClient, name: Str, guests: List<Text>) -> Party {
-  reply = couple.post("/parties", json.object().put("name", name).put("guests", guests).finish())
-  Party {
-    id: reply.text_at("id"),
-    client: signed_in(name, reply),
-    guests: List.filled_by(guests.size, i => reply.text_at("guests.{i}.id")),
-  }
-}
-
-fn add_guest(caller: TestClient, party_id: Str, name: Str) -> Reply {
-  caller.post("/parties/{party_id}/guests", named(name))
-}
-
-fn rename_guest(caller: TestClient, guest: Str, name: Str) -> Reply {
-  caller.patch("/guests/{guest}", named(name))
-}
-
-fn party_token(party_id: Str, label: Str) -> Text {
-  json.object().put("role", "party").put("party", party_id).put("label", label).finish()
-}
-
 test "a couple keeps a guest list" {
   with_server(() => {
     kim = start_wedding("kim")
@@ -183,14 +141,6 @@ test "an invitation that's over the quota adds nobody" {
 
 // ## The menu and replies
 
-fn add_dish(couple: TestClient, name: Str) -> Text {
-  couple.post("/dishes", named(name)).text_at("id")
-}
-
-fn rename_dish(caller: TestClient, dish: Str, name: Str) -> Reply {
-  caller.patch("/dishes/{dish}", named(name))
-}
-
 test "a couple keeps a menu" {
   with_server(() => {
     kim = start_wedding("kim")
@@ -204,35 +154,6 @@ test "a couple keeps a menu" {
     expect plan.text_at("menu.0.name") == "Trout" and plan.text_at("menu.1.name") == "Risotto"
   })
 }
-
-data Says is json.Json {
-  id: Text,
-  attending: Bool,
-  dish: Text? = none,
-  allergies: List<Text>? = none,
-  may_remove: List<Text>? = none,
-}
-
-fn reply_body(answers: List<Says>) -> Text { json.object().put("guests", answers).finish() }
-
-fn Party.reply(self, answers: List<Says>) -> Reply {
-  @client.post("/invitation/reply", reply_body(answers))
-}
-
-fn record_reply(caller: TestClient, party_id: Str, answers: List<Says>) -> Reply {
-  caller.post("/parties/{party_id}/reply", reply_body(answers))
-}
-
-fn accepts(
-  id: Str,
-  dish: Text? = none,
-  allergies: List<Text>? = none,
-  may_remove: List<Text>? = none,
-) -> Says {
-  Says { id, attending: true, dish, allergies, may_remove }
-}
-
-fn declines(id: Str) -> Says { Says { id, attending: false } }
 
 test "a party replies for its members, and a later reply keeps what it leaves out" {
   with_server(() => {
@@ -309,31 +230,6 @@ test "an allergy that shares a word with the guest's name is stored as written" 
 
 // ## Seating
 
-fn add_table(couple: TestClient, seats: Int) -> Text {
-  couple.post(
-    "/tables",
-    json.object().put("name", "{couple.name} table").put("seats", seats).finish(),
-  ).text_at("id")
-}
-
-fn resize_table(caller: TestClient, table: Str, seats: Int) -> Reply {
-  caller.patch("/tables/{table}", json.object().put("seats", seats).finish())
-}
-
-fn seat(couple: TestClient, guest: Str, table: Str) -> Reply {
-  couple.put("/guests/{guest}/seat", json.object().put("table", table).finish())
-}
-
-fn unseat(caller: TestClient, guest: Str) -> Reply { caller.delete("/guests/{guest}/seat") }
-
-fn pair(first: Str, second: Str) -> Text {
-  json.object().put("first", first).put("second", second).finish()
-}
-
-fn swap_guests(caller: TestClient, first: Str, second: Str) -> Reply {
-  caller.post("/swaps", pair(first, second))
-}
-
 test "guests are moved and swapped, and a table is never overfull" {
   with_server(() => {
     kim = start_wedding("kim")
@@ -381,12 +277,6 @@ test "a guest who declines frees a seat, and can return only while there's room"
 }
 
 // ## Keeping guests apart
-
-fn keep_apart(caller: TestClient, first: Str, second: Str) -> Reply {
-  caller.post("/keep-apart", pair(first, second))
-}
-
-fn remove_rule(caller: TestClient, rule: Str) -> Reply { caller.delete("/keep-apart/{rule}") }
 
 // A small wedding that has a caterer and the dish Trout. The Smiths are Ann Smith and Bob Smith,
 // and Di Jones is a party of one.
@@ -497,22 +387,6 @@ test "when a move and a changed reply race for one table, only one gets it" {
 }
 
 // ## A list of moves
-
-// Each move is a guest, the table that they leave and the one that they go to, with "-" for no
-// table, as in "{guest} {table} -".
-fn moves_json(moves: [Text]) -> Text {
-  objects = moves.map(move => {
-    ids = move.words().map(id => if id == "-" { "null" } else { json.quote(id) })
-    [guest, from, to] = ids else panic("a move has 3 words")
-    "\{\"guest\":{guest},\"from\":{from},\"to\":{to}}"
-  })
-
-  "[{objects.join(",")}]"
-}
-
-fn move_guests(caller: TestClient, moves: [Text]) -> Reply {
-  caller.post("/seating/moves", "\{\"moves\":{moves_json(moves)}}")
-}
 
 // A wedding whose guests, parties and tables are known by name. Everyone has accepted with a dish.
 data Hall {
@@ -668,19 +542,6 @@ test "whatever fails, a list of moves is made whole or not at all" {
 
 // ## Suggestions
 
-fn suggest(caller: TestClient, body: Str) -> Reply { caller.post("/seating/suggest", body) }
-
-// Each of `left_out` is a party and its reason.
-fn expect_suggested(couple: TestClient, body: Str, moves: [Text], left_out: [(Text, Text)]) {
-  reasons = left_out.map(((party, reason)) => {
-    json.object().put("party", party).put("reason", reason).finish()
-  })
-
-  reply = suggest(couple, body)
-  expect reply.status() == 200
-  expect reply.body == "\{\"moves\":{moves_json(moves)},\"left_out\":[{reasons.join(",")}]}"
-}
-
 fn Hall.only_tables(self, names: [Text]) -> Text {
   json.object().put("tables", names.map(name => copy @ids[name])).finish()
 }
@@ -831,10 +692,6 @@ test "a suggestion takes the couple, a well-formed body and their own parties an
 
 // ## Closing meals
 
-fn close_meals(caller: TestClient) -> Reply { caller.post("/meals/close", "") }
-
-fn reopen_meals(caller: TestClient) -> Reply { caller.post("/meals/reopen", "") }
-
 test "a caterer sees nothing until meals are closed, and then only totals and allergies" {
   with_server(() => {
     kim = start_wedding("kim")
@@ -861,11 +718,6 @@ test "a caterer sees nothing until meals are closed, and then only totals and al
     expect cook.get("/wedding").status() == 403 and cook.get("/invitation").status() == 403
     expect smiths.client.get("/order").status() == 403
   })
-}
-
-// The body of GET /meals/names.
-fn held_report(dishes: List<Text>, guests: List<Text>, texts: List<Text>) -> Text {
-  json.object().put("dishes", dishes).put("guests", guests).put("texts", texts).finish()
 }
 
 type Slip = renamed_later | other_party | dish_name
@@ -963,10 +815,6 @@ test "an initial or a common word isn't held, but a name that's given later is" 
     expect rename_guest(kim, tom, "Tom").status() == 204
     expect kim.get("/meals/names").body == held_report([], [tom], ["Tom can't eat nuts"])
   })
-}
-
-fn close_allowing(couple: TestClient, texts: List<Text>) -> Reply {
-  couple.post("/meals/close", json.object().put("allow", texts).finish())
 }
 
 test "a held allergy reaches the caterer if it's allowed exactly, and for that closing only" {
@@ -1340,10 +1188,6 @@ test "a single Han, kana or Hangul character is a name, and other single letters
 }
 
 // ## Taking back a reply
-
-fn take_back(caller: TestClient, party_id: Str) -> Reply {
-  caller.delete("/parties/{party_id}/reply")
-}
 
 // The attendance, dish and allergies of each guest in the list at `path`.
 fn answers_at(seen: Reply, path: Str) -> List<Text> {
