@@ -10,10 +10,14 @@ import server/scenarios {
 import server/two_worlds
 import ./wedding { Allergy }
 import ./scenes/helpers/requests {
-  Party, Says, accepts, add_caterer, add_dish, add_guest, add_table, close_allowing, close_meals,
-  declines, expect_suggested, held_report, invite, is_refused, issue, keep_apart, move_guests,
-  named, party_token, record_reply, remove_rule, rename_dish, rename_guest, reopen_meals,
-  reply_body, resize_table, seat, signed_in, start_wedding, suggest, swap_guests, take_back, unseat,
+  Says, accepts, add_caterer, add_dish, add_guest, add_table, close_allowing, close_meals, declines,
+  expect_suggested, held_report, invite, is_refused, issue, keep_apart, move_guests, named,
+  party_token, record_reply, remove_rule, rename_dish, rename_guest, reopen_meals, reply_body,
+  resize_table, seat, signed_in, start_wedding, suggest, swap_guests, take_back, unseat,
+}
+import ./scenes/helpers/set_ups {
+  Desk, Hall, set_up_desk, set_up_empty_hall, set_up_feud, set_up_full_hall, set_up_hall,
+  set_up_replies,
 }
 
 with scenarios
@@ -278,56 +282,6 @@ test "a guest who declines frees a seat, and can return only while there's room"
 
 // ## Keeping guests apart
 
-// A small wedding that has a caterer and the dish Trout. The Smiths are Ann Smith and Bob Smith,
-// and Di Jones is a party of one.
-data Desk {
-  couple: TestClient,
-  cook: TestClient,
-  trout: Text,
-  smiths: Party,
-  joneses: Party,
-  ann: Text,
-  bob: Text,
-  di: Text,
-  tables: List<Text> = [],
-  rules: List<Text> = [],
-}
-
-// Nobody has replied, and there are no tables.
-fn set_up_desk() -> Desk {
-  couple = start_wedding("kim")
-  (cook, trout) = (add_caterer(couple), add_dish(couple, "Trout"))
-  smiths = invite(couple, "Smiths", ["Ann Smith", "Bob Smith"])
-  joneses = invite(couple, "Joneses", ["Di Jones"])
-  (ann, bob, di) = (smiths.guests[0], smiths.guests[1], joneses.guests[0])
-  Desk { couple, cook, trout, smiths, joneses, ann, bob, di }
-}
-
-// Ann and Di must be kept apart. Of three tables, Ann and Bob sit at the first and Di at the
-// second.
-fn set_up_feud() -> Desk {
-  desk = set_up_desk()
-  Desk { couple, ann, bob, di, .. } = desk
-  tables = List.filled_by(3, _ => add_table(couple, 8))
-  for (guest, at) in [(ann, 0), (bob, 0), (di, 1)] {
-    expect seat(couple, guest, tables[at]).status() == 204
-  }
-
-  Desk { ..desk, tables, rules: [keep_apart(couple, ann, di).text_at("id")] }
-}
-
-// Ann and Di have chosen Trout, and the couple has recorded that Bob chose a second dish, Beef. Cy
-// has been added to the Joneses, and hasn't replied.
-fn set_up_replies() -> Desk {
-  var desk = set_up_desk()
-  Desk { couple, trout, smiths, joneses, ann, bob, di, .. } = copy desk
-  expect smiths.reply([accepts(ann, trout, ["nuts"])]).status() == 204
-  expect record_reply(couple, smiths.id, [accepts(bob, add_dish(couple, "Beef"))]).status() == 204
-  expect joneses.reply([accepts(di, trout, ["egg"])]).status() == 204
-  desk.joneses.guests.push(add_guest(couple, joneses.id, "Cy Jones").text_at("id"))
-  desk
-}
-
 test "a move, a swap or a new rule that would put a pair together is refused" {
   with_server(() => {
     Desk { couple, ann, bob, di, tables, .. } = set_up_feud()
@@ -387,60 +341,6 @@ test "when a move and a changed reply race for one table, only one gets it" {
 }
 
 // ## A list of moves
-
-// A wedding whose guests, parties and tables are known by name. Everyone has accepted with a dish.
-data Hall {
-  couple: TestClient,
-  ids: Map<Text, Text> = Map(),       // of the guests and the tables
-  parties: Map<Text, Party> = Map(),  // by their first guest
-}
-
-fn set_up_hall(tables: [(Text, Int)], parties: [List<Text>]) -> Hall {
-  var hall = Hall { couple: start_wedding("kim") }
-  dish = add_dish(hall.couple, "Trout")
-  for (name, seats) in tables { hall.ids[name] = add_table(hall.couple, seats) }
-  for names in parties {
-    party = invite(hall.couple, names[0], names)
-    for at, name in names { hall.ids[name] = party.guests[at] }
-    expect party.reply(party.guests.map(id => accepts(id, dish))).status() == 204
-    hall.parties[names[0]] = party
-  }
-
-  hall
-}
-
-fn Hall.seat(self, guest: Str, table: Str) {
-  expect seat(@couple, @ids[guest], @ids[table]).status() == 204
-}
-
-// Returns the rule's id.
-fn Hall.keep_apart(self, first: Str, second: Str) -> Text {
-  keep_apart(@couple, @ids[first], @ids[second]).text_at("id")
-}
-
-// Puts an id in place of each word that's the name of one of its guests or tables.
-fn Hall.with_ids(self, moves: [Text]) -> List<Text> {
-  moves.map(move => move.words().map(word => copy @ids.get(word) else word).join(" "))
-}
-
-fn Hall.move(self, moves: [Text]) -> Reply { move_guests(@couple, @with_ids(moves)) }
-
-fn Hall.expect_seated(self, tables: [List<Text>]) {
-  plan = @couple.get("/wedding")
-  for at, names in tables {
-    expect plan.json_at("tables.{at}.guests") == json.encode(names.map(name => copy @ids[name]))
-  }
-}
-
-// Three full tables. Ann is kept from Bob, and Bob from Cy. Meals are closed.
-fn set_up_full_hall() -> Hall {
-  var hall = set_up_hall([("A", 1), ("B", 1), ("C", 1)], [["Ann"], ["Bob"], ["Cy"]])
-  for (guest, table) in [("Ann", "A"), ("Bob", "B"), ("Cy", "C")] { hall.seat(guest, table) }
-  hall.ids["Ann's rule"] = hall.keep_apart("Ann", "Bob")
-  hall.ids["Cy's rule"] = hall.keep_apart("Bob", "Cy")
-  expect close_meals(hall.couple).status() == 204
-  hall
-}
 
 test "only the final seating of a list is judged, and a refusal names what's in the way" {
   with_server(() => {
@@ -558,10 +458,6 @@ fn Hall.expect_suggested(self, body: Str, moves: [Text], left_out: [Text]) {
   })
 
   expect_suggested(@couple, body, @with_ids(moves), reasons)
-}
-
-fn set_up_empty_hall() -> Hall {
-  set_up_hall([("A", 4), ("B", 4)], [["Ann"], ["Bob", "Cy"], ["Di", "Ed", "Flo"], ["Gus", "Hal"]])
 }
 
 test "a room is seated in two requests, and the same moves can't be made twice" {
