@@ -1,11 +1,11 @@
-// These tests run the real server on a simulated network, disk and clock.
+// The scenes that are about the whole server. Those about one subject are in scenes/. They all run
+// the real server on a simulated network, disk and clock.
 import json
 import tasks
 import server/access_test { Customer }
 import server/request_search
 import server/scenarios {
-  BodyType, Reply, TestClient, anonymous, count_writes_containing, power_loss, served_routes,
-  set_disk_fault, start, stored_rows, wait,
+  BodyType, Reply, TestClient, anonymous, power_loss, served_routes, set_disk_fault, start,
 }
 import server/two_worlds
 import ./wedding { Allergy }
@@ -22,126 +22,7 @@ import ./scenes/helpers/set_ups {
 
 with scenarios
 
-fn with_server(scene: fn()) { scenarios.run(main, scene) }
-
-// ## Weddings and tokens
-
-test "a wedding needs a name, and is saved" {
-  with_server(() => {
-    expect anonymous().post("/weddings", `{"name":" "}`).status() == 400
-    expect anonymous().post("/weddings", `{"name":"Kim and Lee"}`).status() == 201
-    expect stored_rows("weddings").size == 1
-  })
-}
-
-test "one address may start ten weddings an hour" {
-  with_server(() => {
-    for _ in 0..10 {
-      expect anonymous().post("/weddings", `{"name":"K"}`).status() == 201
-    }
-
-    expect anonymous().post("/weddings", `{"name":"K"}`).status() == 429
-    wait(2h)
-    expect anonymous().post("/weddings", `{"name":"K"}`).status() == 201
-  })
-}
-
-test "a token opens its own wedding, in its own role, until it's revoked" {
-  with_server(() => {
-    (kim, max) = (start_wedding("kim"), start_wedding("max"))
-    expect kim.get("/wedding").text_at("name") == "kim"
-      and max.get("/wedding").text_at("name") == "max"
-    expect anonymous().get("/wedding").status() == 401
-
-    issued = issue(kim, "caterer")
-    (cook, path) = (signed_in("cook", issued), "/tokens/{issued.text_at("id")}")
-    expect count_writes_containing(issued.text_at("token")) == 0
-    expect kim.get("/tokens").int_at("tokens.size") == 2
-    expect is_refused(cook.get("/wedding"), 403, "wrong_role")
-    expect is_refused(issue(cook, "couple"), 403, "wrong_role")
-    expect max.delete(path).status() == 404
-    expect kim.delete(path).status() == 204
-    expect cook.get("/wedding").status() == 401
-  })
-}
-
-test "a couple can't lock themselves out, even by revoking each other's tokens at once" {
-  with_server(() => {
-    first = anonymous().post("/weddings", named("kim"))
-    second = issue(signed_in("kim", first), "couple")
-    partners = [signed_in("kim", first), signed_in("lee", second)]
-    ids = [first.text_at("token_id"), second.text_at("id")]
-    expect is_refused(partners[0].delete("/tokens/{ids[0]}"), 409, "token_in_use")
-
-    statuses = simulate(
-      only: [],
-      () => tasks.map_index(2, i => partners[i].delete("/tokens/{ids[1 - i]}").status()),
-    )
-    expect statuses.has(204) and statuses.has(401)
-  })
-}
-
-test "removing a wedding removes its tokens, and leaves other weddings" {
-  with_server(() => {
-    (kim, max) = (start_wedding("kim"), start_wedding("max"))
-    _ = issue(kim, "caterer")
-    expect kim.delete("/wedding").status() == 204
-    expect kim.get("/wedding").status() == 401 and max.get("/wedding").status() == 200
-    expect stored_rows("weddings").size == 1 and stored_rows("tokens").size == 1
-  })
-}
-
-// ## The guest list
-
-test "a couple keeps a guest list" {
-  with_server(() => {
-    kim = start_wedding("kim")
-    expect kim.post("/parties", `{"name":"Nobody","guests":[]}`).status() == 400
-    smiths = invite(kim, "Smiths", ["Ann", "Bob"])
-    expect add_guest(kim, smiths.id, "Cy").status() == 201
-    expect is_refused(add_guest(kim, "x", "Di"), 404, "no_such_party")
-    expect kim.delete("/guests/{smiths.guests[0]}").status() == 204
-    expect rename_guest(kim, smiths.guests[1], "Robert").status() == 204
-    expect kim.patch("/parties/{smiths.id}", named("Smythes")).status() == 204
-    expect kim.patch("/wedding", named("Kim and Lee")).status() == 204
-
-    plan = kim.get("/wedding")
-    expect plan.text_at("name") == "Kim and Lee" and plan.text_at("parties.0.name") == "Smythes"
-    expect plan.int_at("parties.0.guests.size") == 2
-    expect plan.text_at("parties.0.guests.0.name") == "Robert"
-    expect plan.text_at("parties.0.guests.1.name") == "Cy"
-  })
-}
-
-test "a party can't add itself a place, and loses its tokens when it's removed" {
-  with_server(() => {
-    kim = start_wedding("kim")
-    (smiths, joneses) = (invite(kim, "Smiths", ["Ann"]), invite(kim, "Joneses", ["Di"]))
-    for_smiths = party_token(smiths.id, "Ann")
-    ann = signed_in("ann", kim.post("/tokens", for_smiths))
-    expect is_refused(add_guest(ann, smiths.id, "Bob"), 403, "wrong_role")
-    expect issue(kim, "party").status() == 400
-
-    expect kim.delete("/parties/{smiths.id}").status() == 204
-    expect ann.get("/wedding").status() == 401 and smiths.client.get("/wedding").status() == 401
-    expect joneses.client.get("/wedding").status() == 403
-    expect is_refused(kim.post("/tokens", for_smiths), 404, "no_such_party")
-  })
-}
-
-test "an invitation that's over the quota adds nobody" {
-  with_server(() => {
-    kim = start_wedding("kim")
-    _ = invite(kim, "Village", List.filled(1_999, "Guest"))
-    expect is_refused(
-      kim.post("/parties", `{"name":"Smiths","guests":["Ann","Bob"]}`),
-      409,
-      "over_quota",
-    )
-    expect kim.get("/wedding").int_at("parties.size") == 1
-    expect kim.post("/parties", `{"name":"Smiths","guests":["Ann"]}`).status() == 201
-  })
-}
+pub fn with_server(scene: fn()) { scenarios.run(main, scene) }
 
 // ## The menu and replies
 
