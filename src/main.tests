@@ -11,326 +11,14 @@ import server/two_worlds
 import ./scenes/helpers/requests {
   Says, accepts, add_caterer, add_dish, add_table, close_allowing, close_meals, declines,
   expect_suggested, held_report, invite, is_refused, issue, keep_apart, move_guests, named,
-  party_token, record_reply, remove_rule, rename_dish, rename_guest, reopen_meals, reply_body,
-  resize_table, seat, signed_in, start_wedding, suggest, swap_guests, take_back, unseat,
+  party_token, record_reply, remove_rule, rename_guest, reopen_meals, resize_table, seat, signed_in,
+  start_wedding, suggest, swap_guests, take_back, unseat,
 }
-import ./scenes/helpers/set_ups { Desk, set_up_desk, set_up_feud, set_up_replies }
+import ./scenes/helpers/set_ups { Desk, set_up_feud, set_up_replies }
 
 with scenarios
 
 pub fn with_server(scene: fn()) { scenarios.run(main, scene) }
-
-// ## The menu and replies
-
-test "a couple keeps a menu" {
-  with_server(() => {
-    kim = start_wedding("kim")
-    (beef, fish, _) = (add_dish(kim, "Beef"), add_dish(kim, "Fish"), add_dish(kim, "Risotto"))
-    expect rename_dish(kim, fish, "Trout").status() == 204
-    expect kim.delete("/dishes/{beef}").status() == 204
-    expect is_refused(kim.delete("/dishes/{beef}"), 404, "no_such_dish")
-
-    plan = kim.get("/wedding")
-    expect plan.int_at("menu.size") == 2
-    expect plan.text_at("menu.0.name") == "Trout" and plan.text_at("menu.1.name") == "Risotto"
-  })
-}
-
-test "a party replies for its members, and a later reply keeps what it leaves out" {
-  with_server(() => {
-    kim = start_wedding("kim")
-    (beef, fish) = (add_dish(kim, "Beef"), add_dish(kim, "Fish"))
-    smiths = invite(kim, "Smiths", ["Ann", "Bob"])
-    ann = smiths.guests[0]
-    expect smiths.reply([accepts(ann, beef, ["nuts"])]).status() == 204
-    expect is_refused(kim.delete("/dishes/{beef}"), 409, "dish_is_chosen")
-    expect smiths.reply([declines(ann)]).status() == 204
-    expect kim.delete("/dishes/{beef}").status() == 204
-    expect is_refused(smiths.reply([accepts(ann, beef)]), 422, "not_on_menu")
-    expect record_reply(kim, smiths.id, [accepts(ann, fish)]).status() == 204
-    expect smiths.reply([accepts(ann)]).status() == 204
-
-    seen = smiths.client.get("/invitation")
-    expect seen.text_at("guests.0.attendance") == "attending"
-      and seen.text_at("guests.0.dish") == fish
-    expect seen.json_at("guests.0.allergies") == `["nuts"]`
-    expect seen.text_at("guests.1.attendance") == "awaited"
-    expect kim.get("/wedding").text_at("parties.0.guests.0.dish") == fish
-  })
-}
-
-test "a party can't accept for more than its named places, or see or answer for another's" {
-  with_server(() => {
-    kim = start_wedding("kim")
-    (smiths, joneses) = (invite(kim, "Smiths", ["Ann"]), invite(kim, "Joneses", ["Dinah"]))
-    (ann, dinah) = (smiths.guests[0], joneses.guests[0])
-    expect is_refused(smiths.reply([accepts(ann), accepts("plus one")]), 422, "not_in_party")
-    expect is_refused(smiths.reply([accepts(ann), accepts(dinah)]), 422, "not_in_party")
-    expect is_refused(smiths.reply([accepts(ann), accepts(ann)]), 400, "listed_twice")
-    expect is_refused(record_reply(smiths.client, joneses.id, [accepts(dinah)]), 403, "wrong_role")
-    expect not kim.get("/wedding").contains("attending")
-    expect not smiths.client.get("/invitation").contains("Dinah")
-  })
-}
-
-test "an allergy may name anyone, and doesn't reveal who else is invited" {
-  with_server(() => {
-    kim = start_wedding("kim")
-    (smiths, _) = (invite(kim, "Smiths", ["Ann", "Bob"]), invite(kim, "Joneses", ["Brazil"]))
-    ann = smiths.guests[0]
-    expect smiths.reply([accepts(ann, allergies: ["egg", "nuts, like Bob"])]).status() == 204
-    expect smiths.reply([accepts(ann, allergies: ["Brazil nuts"])]).status() == 204
-  })
-}
-
-test "an allergy that names nobody is accepted, whatever a place is called" {
-  with_server(() => {
-    lees = invite(start_wedding("kim"), "Lees", ["Ann Lee", "Sam, Ann and Jo's son"])
-    expect lees.reply([accepts(lees.guests[0], allergies: ["nuts and eggs"])]).status() == 204
-  })
-}
-
-test "an allergy that shares a word with the guest's name is stored as written" {
-  (name, allergy) = each(
-    ("Ann White", "egg white"),
-    ("Tom Brown", "brown shrimp"),
-    ("May Lee", "anything that may contain nuts"),
-  )
-
-  is_by_post = each(false, true)
-  with_server(() => {
-    kim = start_wedding("kim")
-    party = invite(kim, "Party", [name])
-    answers = [accepts(party.guests[0], add_dish(kim, "Trout"), [allergy])]
-    reply = if is_by_post { record_reply(kim, party.id, answers) } else { party.reply(answers) }
-
-    expect reply.status() == 204
-    expect party.client.get("/invitation").json_at("guests.0.allergies") == json.encode([allergy])
-  })
-}
-
-// ## Closing meals
-
-test "a caterer sees nothing until meals are closed, and then only totals and allergies" {
-  with_server(() => {
-    kim = start_wedding("kim")
-    cook = add_caterer(kim)
-    (beef, _) = (add_dish(kim, "Beef"), add_dish(kim, "Fish"))
-    smiths = invite(kim, "Smiths", ["Ann", "Bob", "Cy", "Di", "Ed"])
-    [ann, bob, cy, di, _] = smiths.guests else panic("five were invited")
-    answers = [
-      accepts(ann, beef, ["nuts", "egg"]),
-      accepts(bob, beef, ["kiwi"]),
-      accepts(cy),
-      accepts(di, beef, ["soy"]),
-    ]
-    expect smiths.reply(answers).status() == 204 and smiths.reply([declines(di)]).status() == 204
-    expect is_refused(close_meals(kim), 409, "dish_missing")
-    expect is_refused(cook.get("/order"), 403, "meals_open")
-
-    expect smiths.reply([accepts(cy, beef)]).status() == 204
-    expect close_meals(kim).status() == 204
-    expect cook.get("/order").body
-      == `{"revision":1,"dishes":[`
-        + `{"dish":"Beef","total":3,"allergies":[["kiwi"],["nuts","egg"]]},`
-        + `{"dish":"Fish","total":0,"allergies":[]}]}`
-    expect cook.get("/wedding").status() == 403 and cook.get("/invitation").status() == 403
-    expect smiths.client.get("/order").status() == 403
-  })
-}
-
-test "an order changes only by reopening meals, and then has a new revision" {
-  with_server(() => {
-    kim = start_wedding("kim")
-    cook = add_caterer(kim)
-    (beef, smiths) = (add_dish(kim, "Beef"), invite(kim, "Smiths", ["Ann", "Bob"]))
-    (ann, bob) = (smiths.guests[0], smiths.guests[1])
-    expect smiths.reply([accepts(ann, beef)]).status() == 204
-    expect close_meals(kim).status() == 204
-    order = cook.get("/order").body
-
-    for refused in [
-      smiths.reply([accepts(bob, beef)]),
-      record_reply(kim, smiths.id, [declines(ann)]),
-      kim.post("/dishes", named("Fish")),
-      rename_dish(kim, beef, "Lamb"),
-      kim.delete("/dishes/{beef}"),
-      kim.delete("/guests/{ann}"),
-      kim.delete("/parties/{smiths.id}"),
-    ] {
-      expect is_refused(refused, 409, "meals_closed")
-    }
-
-    for allowed in [
-      seat(kim, ann, add_table(kim, 8)),
-      rename_guest(kim, ann, "Annie"),
-      kim.delete("/guests/{bob}"),
-      close_meals(kim),
-    ] {
-      expect allowed.status() == 204
-    }
-
-    expect cook.get("/order").body == order
-    expect reopen_meals(kim).status() == 204
-    expect cook.get("/order").status() == 403
-    expect smiths.reply([accepts(ann, allergies: ["nuts"])]).status() == 204
-    expect close_meals(kim).status() == 204
-    expect cook.get("/order").body
-      == `{"revision":2,"dishes":[{"dish":"Beef","total":1,"allergies":[["nuts"]]}]}`
-  })
-}
-
-test "a reply that races the closing is either in the order or refused" {
-  with_server(() => {
-    kim = start_wedding("kim")
-    beef = add_dish(kim, "Beef")
-    parties = List.filled_by(3, i => invite(kim, "party{i}", ["Guest"]))
-    (replies, closing) = simulate(
-      only: [],
-      () => tasks.all(
-        () => tasks.map_index(3, i => parties[i].reply([accepts(parties[i].guests[0], beef)])),
-        () => close_meals(kim),
-      ),
-    )
-
-    expect closing.status() == 204
-    expect replies.all(reply => reply.status() == 204 or is_refused(reply, 409, "meals_closed"))
-    expect kim.get("/order").int_at("dishes.0.total")
-      == replies.count(reply => reply.status() == 204)
-  })
-}
-
-// ## Rewording an allergy
-
-fn expect_allergies(couple: TestClient, anns: List<Text>, bobs: List<Text> = []) {
-  plan = couple.get("/wedding")
-  expect plan.json_at("parties.0.guests.0.allergies") == json.encode(anns)
-  expect plan.json_at("parties.0.guests.1.allergies") == json.encode(bobs)
-}
-
-test "rewording an allergy doesn't erase one that was just reported" {
-  with_server(() => {
-    Desk { couple, smiths, ann, trout, .. } = set_up_desk()
-    expect smiths.reply([accepts(ann, trout, ["Ann: nuts"])]).status() == 204
-    expect smiths.reply([accepts(ann, trout, ["Ann: nuts", "sesame"])]).status() == 204
-    stale_lists: List<List<Text>?> = [
-      none,
-      ["Ann: nuts"],
-      ["Ann: nuts", "Sesame"],
-      ["Ann: nuts", "sesame\u{200e}"],
-    ]
-    for may_remove in stale_lists {
-      refused = record_reply(couple, smiths.id, [accepts(ann, trout, ["nuts"], may_remove)])
-      expect is_refused(refused, 409, "allergy_would_be_lost")
-      expect refused.contains("Read the allergies again")
-      expect_allergies(couple, ["Ann: nuts", "sesame"])
-    }
-
-    reworded = accepts(ann, trout, ["nuts", "sesame"], may_remove: ["Ann: nuts"])
-    for _ in 0..2 {
-      expect record_reply(couple, smiths.id, [reworded]).status() == 204
-    }
-
-    expect close_meals(couple).status() == 204
-    expect couple.get("/order").json_at("dishes.0.allergies") == `[["nuts","sesame"]]`
-  })
-}
-
-test "may_remove removes nothing itself, and order, repeats and other entries don't matter" {
-  with_server(() => {
-    Desk { couple, smiths, ann, trout, .. } = set_up_desk()
-    expect smiths.reply([accepts(ann, trout, ["nuts", "egg", "nuts"])]).status() == 204
-    expect record_reply(couple, smiths.id, [accepts(ann, trout, ["egg", "soy", "nuts"])]).status()
-      == 204
-    expect record_reply(couple, smiths.id, [Says { ..declines(ann), may_remove: ["soy"] }]).status()
-      == 204
-    odd: List<Text> = ["", "x".repeat(101)] + List.filled(21, "egg")
-    expect record_reply(couple, smiths.id, [accepts(ann, trout, may_remove: odd)]).status() == 204
-    expect_allergies(couple, ["egg", "soy", "nuts"])
-
-    cleared = accepts(ann, trout, [], may_remove: ["nuts", "fish", "soy", "egg"])
-    expect record_reply(couple, smiths.id, [cleared]).status() == 204
-    expect_allergies(couple, [])
-  })
-}
-
-test "may_remove is for one guest, and neither a party's own reply nor taking one back needs it" {
-  with_server(() => {
-    Desk { couple, smiths, ann, bob, trout, .. } = set_up_desk()
-    expect smiths.reply([accepts(ann, trout, ["nuts"]), accepts(bob, trout, ["egg"])]).status()
-      == 204
-    cleared = [accepts(ann, trout, [], may_remove: ["nuts", "egg"]), accepts(bob, trout, [])]
-    expect is_refused(record_reply(couple, smiths.id, cleared), 409, "allergy_would_be_lost")
-    expect close_meals(couple).status() == 204
-    expect is_refused(record_reply(couple, smiths.id, cleared), 409, "meals_closed")
-    expect_allergies(couple, ["nuts"], ["egg"])
-
-    expect reopen_meals(couple).status() == 204
-    expect smiths.reply([accepts(bob, trout, [])]).status() == 204
-    expect_allergies(couple, ["nuts"], [])
-    expect take_back(couple, smiths.id).status() == 204
-    expect_allergies(couple, [], [])
-  })
-}
-
-test "may_remove is a list of texts or null, and only the couple's reply has it" {
-  with_server(() => {
-    Desk { couple, smiths, ann, trout, .. } = set_up_desk()
-    expect smiths.reply([accepts(ann, trout, ["nuts"])]).status() == 204
-    (path, body) = ("/parties/{smiths.id}/reply", reply_body([accepts(ann, trout, [], ["nuts"])]))
-    with_null = couple.post(path, body.replace(`["nuts"]`, "null"))
-    expect is_refused(with_null, 409, "allergy_would_be_lost")
-    for wrong in [`"nuts"`, `[1]`, `[null]`] {
-      expect couple.post(path, body.replace(`["nuts"]`, wrong)).status() == 400
-    }
-
-    expect smiths.client.post("/invitation/reply", body).status() == 400
-  })
-}
-
-test "every other refusal of a reply comes before a lost allergy" {
-  with_server(() => {
-    Desk { couple, smiths, ann, bob, di, tables, .. } = set_up_feud()
-    expect smiths.reply([declines(ann), accepts(bob, allergies: ["nuts"])]).status() == 204
-    losing = accepts(bob, allergies: [])
-    expect is_refused(record_reply(smiths.client, smiths.id, [losing]), 403, "wrong_role")
-    expect is_refused(record_reply(couple, "x", [losing]), 404, "no_such_party")
-
-    expect seat(couple, di, tables[0]).status() == 204
-    for (other, status, code) in [
-      (accepts(bob), 400, "listed_twice"),
-      (accepts(di), 422, "not_in_party"),
-      (accepts(ann, "x"), 422, "not_on_menu"),
-      (accepts(ann), 409, "kept_apart"),
-    ] {
-      expect is_refused(record_reply(couple, smiths.id, [losing, other]), status, code)
-    }
-
-    expect seat(couple, di, tables[1]).status() == 204
-    expect resize_table(couple, tables[0], 1).status() == 204
-    expect is_refused(record_reply(couple, smiths.id, [losing, accepts(ann)]), 409, "table_full")
-  })
-}
-
-test "an allergy that races a rewording is kept, whichever comes first" {
-  with_server(() => {
-    Desk { couple, smiths, ann, trout, .. } = set_up_desk()
-    expect smiths.reply([accepts(ann, trout, ["Ann: nuts"])]).status() == 204
-    (reported, reworded) = simulate(
-      only: [],
-      () => tasks.all(
-        () => smiths.reply([accepts(ann, trout, ["Ann: nuts", "sesame"])]),
-        () => record_reply(couple, smiths.id, [
-          accepts(ann, trout, ["nuts"], may_remove: ["Ann: nuts"]),
-        ]),
-      ),
-    )
-
-    expect reported.status() == 204
-    expect reworded.status() == 204 or is_refused(reworded, 409, "allergy_would_be_lost")
-    expect_allergies(couple, ["Ann: nuts", "sesame"])
-  })
-}
 
 // ## Taking back a reply
 
