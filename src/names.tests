@@ -1,91 +1,74 @@
-fn family() -> Names {
+// Returns whether the text is held in a wedding whose guests have these names.
+fn is_held(guests: [Text], text: Str) -> Bool {
   var names = Names()
-  for name in ["Ann D. Smith", "Zoë O'Neil", "Ginger", "Bo"] { names.add(name) }
-  names
-}
-
-test "a name is spotted whatever its case, punctuation or accents' encoding" {
-  expect family().appear_in(
-    each("Ann: nuts", "nuts (ann)", "MRS SMITH can't eat egg", "Bo’s EpiPen", "Zoe\u{308} - soy")
-  )
-}
-
-test "a text of one word is no exception" {
-  expect family().appear_in(each("ginger", "Ginger.", "Ann"))
-}
-
-test "an allergy that only resembles a name is let through" {
-  expect not family().appear_in(each("", "annatto dye", "vitamin D", "bok choy"))
-}
-
-test "the words that describe a place aren't taken for a name, but the name in it is" {
-  var names = Names()
-  names.add(
-    each(
-      "Mr and Mrs Lee",
-      "Lee, friend of the bride",
-      "Lee's plus one",
-      "Baby Lee",
-      "Guest of Lee",
-      "Lee's child (10)",
-      "Carer for Lee",
-      "Nanny with Lee",
-      "Lee, aunt to the groom",
-    )
-  )
-
-  expect names.appear_in("Lee: nuts")
-  expect not names.appear_in(
-    each(
-      "nuts and eggs",
-      "oil of peppermint",
-      "all the nuts",
-      "carries one EpiPen",
-      "egg plus milk",
-      "baby corn",
-      "this guest is coeliac",
-      "child dose, 10 mg",
-      "watch for sesame",
-      "anything with soy",
-      "allergic to fish",
-    )
-  )
-}
-
-fn guest_list() -> Names {
-  var names = Names()
-  for name in ["Ann Marie Smith", "Jones, Di", "Olive D. Rice", "Ginger", "Plus one"] {
-    names.add(name)
-  }
-
-  names
-}
-
-test "a full name is spotted in either order, with or without its middle" {
-  expect guest_list().appear_in(
-    each("for ann smith", "Ann Marie's pie", "Di Jones: soy", "(Olive D. Rice)", "Rice, Olive")
-  )
-}
-
-test "food that shares a word with a name is spotted too, unless it's a common word" {
-  expect guest_list()
-    .appear_in(each("Ginger chicken", "Granny Smith apples", "Olive and rice salad"))
-  expect not guest_list().appear_in("Soup plus one side")
-}
-
-fn is_spotted(name: Str, text: Str) -> Bool {
-  var names = Names()
-  names.add(name)
+  for name in guests { names.add(name) }
   names.appear_in(text)
 }
 
-test "every letter that has another case is spotted in it" {
+const family: List<Text> = ["Ann D. Smith", "Zoë O'Neil", "Ginger", "Bo"]
+const friends: List<Text> = ["Ann Marie Smith", "Jones, Di", "Olive D. Rice", "Ginger", "Plus one"]
+
+test "a name is held whatever its case, punctuation or accents' encoding" {
+  text =
+    each("Ann: nuts", "nuts (ann)", "MRS SMITH can't eat egg", "Bo’s EpiPen", "Zoe\u{308} - soy")
+  expect is_held(family, text)
+}
+
+test "any word of a name is enough, by itself or among other words" {
+  for text in ["ginger", "Ginger.", "Ann"] { expect is_held(family, text) }
+  for text in [
+    "for ann smith", "Ann Marie's pie", "Di Jones: soy", "(Olive D. Rice)", "Rice, Olive",
+  ] {
+    expect is_held(friends, text)
+  }
+}
+
+test "food that shares a word with a name is held too, unless it's a common word" {
+  expect is_held(friends, each("Ginger chicken", "Granny Smith apples", "Olive and rice salad"))
+  expect not is_held(friends, "Soup plus one side")
+}
+
+test "a text that only resembles a name isn't held" {
+  expect not is_held(family, each("", "annatto dye", "vitamin D", "bok choy"))
+}
+
+test "the words that describe a place aren't taken for a name, but the name in it is" {
+  place = each(
+    "Mr and Mrs Lee",
+    "Lee, friend of the bride",
+    "Lee's plus one",
+    "Baby Lee",
+    "Guest of Lee",
+    "Lee's child (10)",
+    "Carer for Lee",
+    "Nanny with Lee",
+    "Lee, aunt to the groom",
+  )
+
+  expect is_held([place], "Lee: nuts")
+  text = each(
+    "nuts and eggs",
+    "oil of peppermint",
+    "all the nuts",
+    "carries one EpiPen",
+    "egg plus milk",
+    "baby corn",
+    "this guest is coeliac",
+    "child dose, 10 mg",
+    "watch for sesame",
+    "anything with soy",
+    "allergic to fish",
+  )
+  expect not is_held([place], text)
+}
+
+test "every letter that has another case is held in it" {
   for code in 0..=0x1ffff {
     letter = Char.of(u32(code)) else continue
     if not unicode.is_letter(letter) { continue }
     if not unicode.is_lower(letter) and not unicode.is_upper(letter) { continue }
     name = "a{letter}a"
-    expect is_spotted(name, unicode.upper(name)) and is_spotted(name, unicode.lower(name))
+    expect is_held([name], unicode.upper(name)) and is_held([name], unicode.lower(name))
   }
 }
 
@@ -114,7 +97,7 @@ test "two spellings match just if their letters and accents do, with every i as 
       name = "Li{ours.written}{our_accent.written}a"
       text = "Li{theirs.written}{their_accent.written}a"
       for form in [copy text, unicode.nfc(text), unicode.nfd(text)] {
-        expect is_spotted(name, form)
+        expect is_held([name], form)
           == (ours.counts_as == theirs.counts_as and our_accent == their_accent)
       }
     }
@@ -123,7 +106,7 @@ test "two spellings match just if their letters and accents do, with every i as 
 
 test "a letter by itself is an initial, with or without its dot" {
   initial = each(Letter.all).written
-  expect not is_spotted("Ann {initial}. Smith", "type {initial}")
+  expect not is_held(["Ann {initial}. Smith"], "type {initial}")
 }
 
 // These are Unicode's blocks, so that they share nothing with the scripts that names.stet asks for.
@@ -155,7 +138,7 @@ test "each Han, kana or Hangul character is a word of a name, and each other let
     character = Char.of(code) else panic("no block has a surrogate")
     text = "{character}: nuts"
     for form in [copy text, unicode.nfd(text)] {
-      expect is_spotted("Ann {character}", form) == block.has_words
+      expect is_held(["Ann {character}"], form) == block.has_words
     }
   }
 }

@@ -447,8 +447,8 @@ fn Room.wedding(self) -> Wedding {
   wedding
 }
 
-// This follows the ticket's words. It tries each table by moving the guests one by one, and shares
-// nothing with suggestion.stet.
+// This follows "Seating the whole room" in README.md. It tries each table by moving the guests one
+// by one, and shares nothing with suggestion.stet.
 fn plain_suggestion(wedding: Wedding, scope: Scope) -> Suggestion {
   offered = wedding.tables.keys().filter(id => scope.tables?.has(id) else true)
   parties = wedding.parties.keys().filter(id => scope.parties?.has(id) else true)
@@ -582,7 +582,7 @@ test "a wedding takes 2,000 parties and 500 tables, and no more" {
   expect wedding.add_table("extra", table) fails :over_quota
 }
 
-// ## Names in the order
+// ## Held texts
 
 // Any of these may be given to any guest, and written in any dish or allergy.
 const full_names: List<Text> = ["Ann Smith", "Tom Brown", "Di Jones", "Zoë van Dyke"]
@@ -640,8 +640,6 @@ test "another party's first name is held, but not in an allergy that isn't in th
   wedding.close_meals(Set.of(["olive oil"]))
   expect wedding.are_meals_closed
 }
-
-// ## Held texts
 
 // Names, dishes and allergies are all made of these, so they often share a word.
 table Word   | written: Str                | as_name: Text? {

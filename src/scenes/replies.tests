@@ -60,7 +60,7 @@ test "an allergy may name anyone, and doesn't reveal who else is invited" {
   })
 }
 
-test "an allergy that names nobody is accepted, whatever a place is called" {
+test "a reply is accepted whatever its party's places are called" {
   with_server(() => {
     lees = invite(start_wedding("kim"), "Lees", ["Ann Lee", "Sam, Ann and Jo's son"])
     expect lees.reply([accepts(lees.guests[0], allergies: ["nuts and eggs"])]).status() == 204
