@@ -1,15 +1,31 @@
 // Replies, whether a party sends its own or the couple records one.
 import json
 import tasks
-import server/scenarios { TestClient }
+import server/scenarios { Reply, TestClient }
 import ../main { with_server }
 import ./helpers/requests {
-  Says, accepts, add_dish, close_meals, declines, invite, is_refused, record_reply, reopen_meals,
-  reply_body, resize_table, seat, start_wedding, take_back,
+  Party, Says, accepts, add_dish, close_meals, declines, invite, is_refused, record_reply,
+  reopen_meals, reply_body, resize_table, seat, start_wedding, take_back,
 }
 import ./helpers/set_ups { Desk, set_up_desk, set_up_feud }
 
 with scenarios
+
+// The party sends its own reply, and the couple a recorded one.
+type Route = own | recorded
+
+fn post_reply(route: Route, couple: TestClient, party: Party, body: Str) -> Reply {
+  match route {
+    :own => party.client.post("/invitation/reply", body)
+    :recorded => couple.post("/parties/{party.id}/reply", body)
+  }
+}
+
+fn expect_allergies(couple: TestClient, anns: List<Text>, bobs: List<Text> = []) {
+  plan = couple.get("/wedding")
+  expect plan.json_at("parties.0.guests.0.allergies") == json.encode(anns)
+  expect plan.json_at("parties.0.guests.1.allergies") == json.encode(bobs)
+}
 
 // ## A party's own reply
 
@@ -67,6 +83,8 @@ test "a reply is accepted whatever its party's places are called" {
   })
 }
 
+// ## A reply by either route
+
 test "an allergy that shares a word with the guest's name is stored as written" {
   (name, allergy) = each(
     ("Ann White", "egg white"),
@@ -74,25 +92,74 @@ test "an allergy that shares a word with the guest's name is stored as written" 
     ("May Lee", "anything that may contain nuts"),
   )
 
-  is_by_post = each(false, true)
+  route = each(Route.all)
   with_server(() => {
     kim = start_wedding("kim")
     party = invite(kim, "Party", [name])
     answers = [accepts(party.guests[0], add_dish(kim, "Trout"), [allergy])]
-    reply = if is_by_post { record_reply(kim, party.id, answers) } else { party.reply(answers) }
-
-    expect reply.status() == 204
+    expect post_reply(route, kim, party, reply_body(answers)).status() == 204
     expect party.client.get("/invitation").json_at("guests.0.allergies") == json.encode([allergy])
   })
 }
 
-// ## A reply that the couple records
+test "a guest who's listed twice is reported before a wrong role or an unknown party" {
+  with_server(() => {
+    Desk { couple, cook, trout, smiths, ann, .. } = set_up_desk()
+    before = couple.get("/wedding").body
+    for (times, status, code) in [(2, 400, "listed_twice"), (1, 403, "wrong_role")] {
+      answers = List.filled(times, accepts(ann, trout))
+      expect is_refused(cook.post("/invitation/reply", reply_body(answers)), status, code)
+      expect is_refused(record_reply(cook, smiths.id, answers), status, code)
+    }
 
-fn expect_allergies(couple: TestClient, anns: List<Text>, bobs: List<Text> = []) {
-  plan = couple.get("/wedding")
-  expect plan.json_at("parties.0.guests.0.allergies") == json.encode(anns)
-  expect plan.json_at("parties.0.guests.1.allergies") == json.encode(bobs)
+    twice = List.filled(2, accepts(ann, trout))
+    expect is_refused(record_reply(couple, "x", twice), 400, "listed_twice")
+    expect couple.get("/wedding").body == before
+  })
 }
+
+test "a null dish or list changes nothing, and a decline's dish has to be on the menu" {
+  route = each(Route.all)
+  with_server(() => {
+    Desk { couple, trout, smiths, ann, .. } = set_up_desk()
+    expect smiths.reply([accepts(ann, trout, ["nuts"])]).status() == 204
+    before = couple.get("/wedding").body
+    accepting = reply_body([accepts(ann)])
+
+    nulls = accepting.replace("true", `true,"dish":null,"allergies":null`)
+    expect post_reply(route, couple, smiths, nulls).status() == 204
+    expect couple.get("/wedding").body == before
+
+    declining = reply_body([Says { ..declines(ann), dish: "x" }])
+    expect is_refused(post_reply(route, couple, smiths, declining), 422, "not_on_menu")
+    expect couple.get("/wedding").body == before
+
+    null_list = accepting.replace("true", `true,"may_remove":null`)
+    expect post_reply(route, couple, smiths, null_list).status()
+      == if route is :recorded { 204 } else { 400 }
+    expect couple.get("/wedding").body == before
+  })
+}
+
+test "a guest has at most 20 allergies, each of at most 100 bytes and not blank" {
+  route = each(Route.all)
+  with_server(() => {
+    Desk { couple, trout, smiths, ann, .. } = set_up_desk()
+    longest = "é".repeat(50)
+    most = List.filled(20, longest)
+    expect post_reply(route, couple, smiths, reply_body([accepts(ann, trout, most)])).status()
+      == 204
+
+    wrong_lists: List<List<Text>> = [most + ["nuts"], ["{longest}x"], [" "]]
+    for wrong in wrong_lists {
+      refused = post_reply(route, couple, smiths, reply_body([accepts(ann, trout, wrong)]))
+      expect refused.status() == 400
+      expect_allergies(couple, most)
+    }
+  })
+}
+
+// ## A reply that the couple records
 
 test "rewording an allergy doesn't erase one that was just reported" {
   with_server(() => {
@@ -163,14 +230,14 @@ test "may_remove is a list of texts or null, and only the couple's reply has it"
   with_server(() => {
     Desk { couple, smiths, ann, trout, .. } = set_up_desk()
     expect smiths.reply([accepts(ann, trout, ["nuts"])]).status() == 204
-    (path, body) = ("/parties/{smiths.id}/reply", reply_body([accepts(ann, trout, [], ["nuts"])]))
-    with_null = couple.post(path, body.replace(`["nuts"]`, "null"))
+    body = reply_body([accepts(ann, trout, [], ["nuts"])])
+    with_null = post_reply(:recorded, couple, smiths, body.replace(`["nuts"]`, "null"))
     expect is_refused(with_null, 409, "allergy_would_be_lost")
     for wrong in [`"nuts"`, `[1]`, `[null]`] {
-      expect couple.post(path, body.replace(`["nuts"]`, wrong)).status() == 400
+      expect post_reply(:recorded, couple, smiths, body.replace(`["nuts"]`, wrong)).status() == 400
     }
 
-    expect smiths.client.post("/invitation/reply", body).status() == 400
+    expect post_reply(:own, couple, smiths, body).status() == 400
   })
 }
 
@@ -202,13 +269,12 @@ test "an allergy that races a rewording is kept, whichever comes first" {
   with_server(() => {
     Desk { couple, smiths, ann, trout, .. } = set_up_desk()
     expect smiths.reply([accepts(ann, trout, ["Ann: nuts"])]).status() == 204
+    rewording = [accepts(ann, trout, ["nuts"], may_remove: ["Ann: nuts"])]
     (reported, reworded) = simulate(
       only: [],
       () => tasks.all(
         () => smiths.reply([accepts(ann, trout, ["Ann: nuts", "sesame"])]),
-        () => record_reply(couple, smiths.id, [
-          accepts(ann, trout, ["nuts"], may_remove: ["Ann: nuts"]),
-        ]),
+        () => record_reply(couple, smiths.id, rewording),
       ),
     )
 
