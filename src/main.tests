@@ -10,7 +10,7 @@ import ./scenes/helpers/requests {
   is_refused, issue, keep_apart, move_guests, named, party_token, record_reply, rename_guest,
   reopen_meals, seat, signed_in, start_wedding, suggest, swap_guests, take_back,
 }
-import ./scenes/helpers/set_ups { Desk, set_up_feud, set_up_replies }
+import ./scenes/helpers/set_ups { Desk, set_up_desk, set_up_feud, set_up_replies }
 
 with scenarios
 
@@ -28,6 +28,20 @@ test "a DELETE that names one guest, or a wedding, is refused and removes nothin
       expect couple.call("DELETE", "/wedding", named(name)).status() == 400
     }
 
+    expect couple.get("/wedding").body == before
+  })
+}
+
+test "a DELETE's body is refused after a missing token, and before a wrong role or an unknown id" {
+  with_server(() => {
+    Desk { couple, cook, trout, smiths, .. } = set_up_desk()
+    (before, body) = (couple.get("/wedding").body, `{"x": 1}`)
+    expect anonymous().call("DELETE", "/dishes/{trout}", body).status() == 401
+    for outsider in [cook, smiths.client] {
+      expect is_refused(outsider.call("DELETE", "/dishes/{trout}", body), 400, "bad_request")
+    }
+
+    expect is_refused(couple.call("DELETE", "/dishes/x", body), 400, "bad_request")
     expect couple.get("/wedding").body == before
   })
 }

@@ -111,6 +111,24 @@ test "an initial or a common word isn't held, but a name that's given later is" 
   })
 }
 
+test "a name that's given after closing is held, but only stops the next closing" {
+  with_server(() => {
+    Desk { couple, cook, trout, smiths, ann, bob, .. } = set_up_desk()
+    expect smiths.reply([accepts(ann, trout, ["Tom: nuts"])]).status() == 204
+    expect close_meals(couple).status() == 204
+    order = `{"revision":1,"dishes":[{"dish":"Trout","total":1,"allergies":[["Tom: nuts"]]}]}`
+    expect cook.get("/order").body == order
+
+    expect rename_guest(couple, bob, "Tom Smith").status() == 204
+    expect couple.get("/meals/names").body == held_report([], [ann], ["Tom: nuts"])
+    expect close_meals(couple).status() == 204
+    expect cook.get("/order").body == order
+
+    expect reopen_meals(couple).status() == 204
+    expect is_refused(close_meals(couple), 409, "name_in_order")
+  })
+}
+
 // ## Ways of writing a name
 
 // Returns whether the allergy is held in a wedding whose one guest has it.

@@ -6,6 +6,7 @@ import ./helpers/requests {
   accepts, add_caterer, add_dish, add_table, close_meals, declines, invite, is_refused, named,
   record_reply, rename_dish, rename_guest, reopen_meals, seat, start_wedding,
 }
+import ./helpers/set_ups { Desk, set_up_desk }
 
 with scenarios
 
@@ -48,6 +49,18 @@ test "a caterer sees nothing until meals are closed, and then only totals and al
         + `{"dish":"Fish","total":0,"allergies":[]}]}`
     expect cook.get("/wedding").status() == 403 and cook.get("/invitation").status() == 403
     expect smiths.client.get("/order").status() == 403
+  })
+}
+
+test "two dishes that have one name are two lines of the order" {
+  with_server(() => {
+    Desk { couple, cook, trout, smiths, ann, bob, .. } = set_up_desk()
+    answers = [accepts(ann, trout, ["nuts"]), accepts(bob, add_dish(couple, "Trout"), ["egg"])]
+    expect smiths.reply(answers).status() == 204
+    expect close_meals(couple).status() == 204
+    expect cook.get("/order").body
+      == `{"revision":1,"dishes":[{"dish":"Trout","total":1,"allergies":[["nuts"]]},`
+        + `{"dish":"Trout","total":1,"allergies":[["egg"]]}]}`
   })
 }
 

@@ -3,6 +3,7 @@ import tasks
 import server/scenarios { anonymous, count_writes_containing, stored_rows, wait }
 import ../main { with_server }
 import ./helpers/requests { is_refused, issue, named, signed_in, start_wedding }
+import ./helpers/set_ups { Desk, set_up_desk }
 
 with scenarios
 
@@ -58,6 +59,24 @@ test "a couple can't lock themselves out, even by revoking each other's tokens a
       () => tasks.map_index(2, i => partners[i].delete("/tokens/{ids[1 - i]}").status()),
     )
     expect statuses.has(204) and statuses.has(401)
+  })
+}
+
+test "a token is shown once even if its request is repeated, and outlasts the one that issued it" {
+  with_server(() => {
+    Desk { couple, .. } = set_up_desk()
+    issued = couple.post("/tokens", `{"role":"couple","label":"Planner"}`)
+    planner = signed_in("planner", issued)
+    (keyed, body) =
+      (planner.with_header("idempotency-key", "spare"), `{"role":"couple","label":"Spare"}`)
+    (spare, again) = (keyed.post("/tokens", body), keyed.post("/tokens", body))
+    expect spare.status() == 201
+    expect again.status() == 409 and not again.contains(spare.text_at("token"))
+    expect couple.get("/tokens").body.count(`"label":"Spare"`) == 1
+
+    expect couple.delete("/tokens/{issued.text_at("id")}").status() == 204
+    expect planner.get("/wedding").status() == 401
+    expect signed_in("spare", spare).get("/wedding").status() == 200
   })
 }
 
