@@ -12,7 +12,7 @@ import ./plan { DishView }
 pub fn add_routes(edit router: http.Router<Text>) {
   router.read("GET /invitation", show)
   router.write("POST /invitation/reply", reply)
-  router.write("POST /parties/:id/reply", reply_for_party)
+  router.write("POST /parties/:id/reply", record_reply)
   router.write("DELETE /parties/:id/reply", take_back_reply)
 }
 
@@ -56,35 +56,17 @@ pub fn view(invitation: Invitation) -> InvitationView {
   }
 }
 
-data NewAnswer is Json {
+// A reply has two bodies, because a party has to get 400 for `may_remove`, and does so as long as
+// its body doesn't declare that field. Sharing the other fields by `format.Flat` is slower to read,
+// and changes which of a body's faults is reported.
+data OwnReply is Json { guests: List<OwnAnswer> }
+data RecordedReply is Json { guests: List<RecordedAnswer> }
+
+data OwnAnswer is Json {
   id: Text,
   attending: Bool,
   dish: Text? = none,
   allergies: Allergies? = none,
-}
-
-data NewReply is Json { guests: List<NewAnswer> }
-
-fn NewReply.answers(self) -> Map<Text, Answer> {
-  var answers = Map<Text, Answer>()
-  for guest in @guests {
-    if answers.has(guest.id) { fail Refusal.listed_twice.to_error() }
-    answers[guest.id] = Answer {
-      is_attending: guest.attending,
-      dish_id: guest.dish,
-      allergies: guest.allergies,
-    }
-  }
-
-  answers
-}
-
-fn reply(caller: SignedIn<Text>, request: Request, new: NewReply) -> Response {
-  answers = new.answers()
-  writes.save(caller, request, (state, tx) => {
-    state.reply(tx, answers)
-    http.empty(204)
-  })
 }
 
 data RecordedAnswer is Json {
@@ -95,28 +77,37 @@ data RecordedAnswer is Json {
   may_remove: List<Text>? = none,
 }
 
-data RecordedReply is Json { guests: List<RecordedAnswer> }
+fn add_answer(
+  edit answers: Map<Text, Answer>,
+  id: Str,
+  is_attending: Bool,
+  dish_id: Text?,
+  allergies: Allergies?,
+) {
+  if answers.has(id) { fail Refusal.listed_twice.to_error() }
+  answers[id] = Answer { is_attending, dish_id, allergies }
+}
 
-fn RecordedReply.answers(self) -> Map<Text, Answer> {
-  guests = @guests.map(guest => NewAnswer {
-    id: guest.id,
-    attending: guest.attending,
-    dish: guest.dish,
-    allergies: guest.allergies,
+fn reply(caller: SignedIn<Text>, request: Request, new: OwnReply) -> Response {
+  var answers = Map<Text, Answer>()
+  for guest in new.guests {
+    add_answer(edit answers, guest.id, guest.attending, guest.dish, guest.allergies)
+  }
+
+  writes.save(caller, request, (state, tx) => {
+    state.reply(tx, answers)
+    http.empty(204)
   })
-
-  NewReply { guests }.answers()
 }
 
 // The couple records a reply that came by post or by phone, or rewords an allergy.
-fn reply_for_party(
-  caller: SignedIn<Text>,
-  request: Request,
-  id: Str,
-  new: RecordedReply,
-) -> Response {
-  answers = new.answers()
-  may_remove = Map.of(new.guests, guest => (copy guest.id, copy guest.may_remove else []))
+fn record_reply(caller: SignedIn<Text>, request: Request, id: Str, new: RecordedReply) -> Response {
+  var answers = Map<Text, Answer>(), may_remove = Map<Text, List<Text>>()
+  for guest in new.guests {
+    add_answer(edit answers, guest.id, guest.attending, guest.dish, guest.allergies)
+    may_remove[guest.id] = guest.may_remove else []
+  }
+
   plan.change(caller, request, wedding => wedding.record_reply(id, answers, may_remove))
 }
 
