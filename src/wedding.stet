@@ -1,7 +1,8 @@
 // One wedding's plan, and the rules that it always follows. The parts have every way to change it.
 // They know nothing of HTTP or of the store, and an edit that's refused changes nothing.
-part guest_list, menu, invitation, replies, seating, moves, keep_apart, order
+part guest_list, menu, invitation, replies, seating, moves, keep_apart
 part suggestion, groups, placing, lemmas/turns
+part held_texts, closing, order
 
 import json { Json }
 import unicode
