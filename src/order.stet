@@ -11,22 +11,29 @@ pub data Order { revision: Int, lines: Map<Text, OrderLine> }
 pub fn Wedding.order(self) -> Order? {
   claim (result is not none) == @are_meals_closed
 
-  // It holds nothing but dishes, their totals, and the allergies of those who chose them.
+  // It has a line for each dish, in the menu's order, with the number of guests who chose it.
   claim if result is some(order) {
-    every id, line in order.lines {
-      @dishes.get(id) == line.dish
-        and line.total == @guests.count((_, guest) => guest.dish_id == id)
-        and every listed in line.allergies {
-          any _, guest in @guests { guest.dish_id == id and guest.allergies == listed }
-        }
+    order.revision == @order_revision
+      and order.lines.keys() == @dishes.keys()
+      and every id, line in order.lines {
+        @dishes.get(id) == line.dish
+          and line.total == @guests.count((_, guest) => guest.dish_id == id)
+      }
+  }
+
+  // Nobody who's coming goes without a meal.
+  claim if result is some(order) {
+    every _, guest in @guests {
+      if guest.attendance is :attending { guest.dish_id is some(id) and order.lines.has(id) }
     }
   }
 
-  // Each guest who has allergies gets a plate of their own, even if another's are the same.
+  // Each guest who has allergies gets a plate of their own with all of them, even if another's are
+  // the same. A dish has no other plates, and they're sorted.
   claim if result is some(order) {
     every id, line in order.lines {
-      line.allergies.size
-          == @guests.count((_, guest) => guest.dish_id == id and not guest.allergies.is_empty())
+      line.allergies.sorted((a, b) => a < b)
+        and not line.allergies.has([])
         and every listed: Allergies {
           listed.is_empty()
             or line.allergies.count_of(listed)
@@ -35,50 +42,25 @@ pub fn Wedding.order(self) -> Order? {
     }
   }
 
-  // Its dishes are in the menu's order, and its plates are sorted.
+  // This follows from the claim above. It's only a step towards `close_meals`'s claim about names.
   claim if result is some(order) {
-    order.revision == @order_revision
-      and order.lines.keys() == @dishes.keys()
-      and every _, line in order.lines {
-        line.allergies.sorted((a, b) => a < b) and not line.allergies.has([])
-      }
-  }
-
-  // Nobody who's coming goes without a meal, or has an allergy left off their dish.
-  claim if result is some(order) {
-    every _, guest in @guests {
-      if guest.attendance is :attending {
-        guest.dish_id is some(id)
-          and order.lines.get(id) is some(line)
-          and (guest.allergies.is_empty() or line.allergies.has(guest.allergies))
+    every id, line in order.lines {
+      every listed in line.allergies {
+        any _, guest in @guests { guest.dish_id == id and guest.allergies == listed }
       }
     }
   }
 
   if not @are_meals_closed { return none }
   var lines = Map<Text, OrderLine>()
-  for id, name in @dishes {
-    invariant every dish_id, line in lines { has_every_allergy(line, @guests, dish_id) }
-
-    lines[id] = order_line(@guests, id, name)
-  }
+  for id, name in @dishes { lines[id] = order_line(@guests, id, name) }
 
   Order { revision: @order_revision, lines }
 }
 
-spec fn has_every_allergy(line: OrderLine, guests: Map<Text, Guest>, dish_id: Str) -> Bool {
-  every _, guest in guests {
-    guest.dish_id != dish_id or guest.allergies.is_empty() or line.allergies.has(guest.allergies)
-  }
-}
-
 fn order_line(guests: Map<Text, Guest>, dish_id: Str, dish: Name) -> OrderLine {
-  claim has_every_allergy(result, guests, dish_id)
+  // These are only a step towards `Wedding.order`'s claim about plates.
   claim result.allergies.sorted((a, b) => a < b) and not result.allergies.has([])
-
-  // Two guests with the same allergies get a plate each.
-  claim result.allergies.size
-    == guests.count((_, guest) => guest.dish_id == dish_id and not guest.allergies.is_empty())
   claim every listed: Allergies {
     listed.is_empty()
       or result.allergies.count_of(listed)
