@@ -144,7 +144,7 @@ pub fn State.reply(edit self, tx: Tx, answers: Map<Text, Answer>) {
   claim if (old @tokens).row(tx.user_id) is some(token)
       and token.holder is :party(party_id)
       and (old @weddings).row(token.wedding_id) is some(was) {
-    succeeds == (is_valid_reply(was, party_id, answers) and fits_the_seating(was, answers))
+    succeeds == (is_valid_reply(was, party_id, answers) and seating_holds_after_reply(was, answers))
   }
 
   claim if succeeds {

@@ -8,20 +8,20 @@ pub data Move { from: Text?, to: Text? }
 pub type Clash = rules(List<Text>) | tables(List<Text>)
 
 // The table where the guest would sit, given their part of a list.
-spec fn seat_after_move(guest: Guest, move: Move?) -> Text? {
+spec fn seat_after_moves(guest: Guest, move: Move?) -> Text? {
   if guest.attendance is :declined { return none }
   if move is some(listed) { listed.to } else { guest.table_id }
 }
 
-spec fn head_count_after(wedding: Wedding, moves: Map<Text, Move>, table_id: Str) -> Int {
-  wedding.guests.count((id, guest) => seat_after_move(guest, moves.get(id)) == table_id)
+spec fn head_count_after_moves(wedding: Wedding, moves: Map<Text, Move>, table_id: Str) -> Int {
+  wedding.guests.count((id, guest) => seat_after_moves(guest, moves.get(id)) == table_id)
 }
 
-spec fn is_broken_by(pair: Pair, wedding: Wedding, moves: Map<Text, Move>) -> Bool {
+spec fn is_broken_after_moves(pair: Pair, wedding: Wedding, moves: Map<Text, Move>) -> Bool {
   wedding.guests.get(pair.first) is some(first)
     and wedding.guests.get(pair.second) is some(second)
-    and seat_after_move(first, moves.get(pair.first)) is some(table_id)
-    and seat_after_move(second, moves.get(pair.second)) == table_id
+    and seat_after_moves(first, moves.get(pair.first)) is some(table_id)
+    and seat_after_moves(second, moves.get(pair.second)) == table_id
 }
 
 // Says that nothing is wrong with any move, or with the seating that they end in.
@@ -31,8 +31,10 @@ spec fn are_fair_moves(wedding: Wedding, moves: Map<Text, Move>) -> Bool {
       and guest.table_id == move.from
       and (if move.to is some(to) { wedding.tables.has(to) and guest.attendance is not :declined })
   })
-    and (every _, pair in wedding.keep_apart { not is_broken_by(pair, wedding, moves) })
-    and (every id, table in wedding.tables { head_count_after(wedding, moves, id) <= table.seats })
+    and (every _, pair in wedding.keep_apart { not is_broken_after_moves(pair, wedding, moves) })
+    and (every id, table in wedding.tables {
+      head_count_after_moves(wedding, moves, id) <= table.seats
+    })
 }
 
 fn with_moves(guests: Map<Text, Guest>, moves: Map<Text, Move>) -> Map<Text, Guest> {
@@ -44,7 +46,7 @@ fn with_moves(guests: Map<Text, Guest>, moves: Map<Text, Move>) -> Map<Text, Gue
 
   claim every table_id: Text {
     head_count(result, table_id)
-      == guests.count((id, guest) => seat_after_move(guest, moves.get(id)) == table_id)
+      == guests.count((id, guest) => seat_after_moves(guest, moves.get(id)) == table_id)
   }
 
   var moved = copy guests
@@ -76,14 +78,16 @@ pub fn Wedding.move_guests(edit self, moves: Map<Text, Move>) {
   // A clash names just the rules that would be broken, or just the tables that would overflow.
   claim if fails Clash.rules(ids) {
     every id: Text {
-      ids.has(id) == (@keep_apart.get(id) is some(pair) and is_broken_by(pair, old self, moves))
+      ids.has(id)
+        == (@keep_apart.get(id) is some(pair) and is_broken_after_moves(pair, old self, moves))
     }
   }
 
   claim if fails Clash.tables(ids) {
     every id: Text {
       ids.has(id)
-        == (@tables.get(id) is some(table) and head_count_after(old self, moves, id) > table.seats)
+        == (@tables.get(id) is some(table)
+          and head_count_after_moves(old self, moves, id) > table.seats)
     }
   }
 

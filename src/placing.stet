@@ -4,7 +4,7 @@ part of wedding
 type Outcome = placed(Text) | left_out(LeftOut)
 
 // The table where the guest would sit, counting the groups that have been placed so far.
-fn Guest.seat_given(self, scope: Scope, outcomes: Map<Text, Outcome>) -> Text? {
+fn Guest.seat_after_placing(self, scope: Scope, outcomes: Map<Text, Outcome>) -> Text? {
   if not @needs_seat(scope) { return @seat() }
   if outcomes.get(@party_id) is some(:placed(table_id)) { table_id } else { none }
 }
@@ -15,7 +15,7 @@ fn Wedding.place_groups(self, scope: Scope, groups: Map<Text, Group>) -> Map<Tex
     group.members.size > 0 and is_group_of(group, self, scope, party_id)
   }
 
-  claim is_sound(self, scope, result)
+  claim is_sound_placing(self, scope, result)
   claim every party_id, _ in groups { result.has(party_id) }
 
   var free_seats = Map<Text, Int>(), outcomes = Map<Text, Outcome>()
@@ -28,14 +28,15 @@ fn Wedding.place_groups(self, scope: Scope, groups: Map<Text, Group>) -> Map<Tex
   }
 
   prove every id: Text {
-    head_count_given(self, scope, outcomes, id) == head_count(@guests, id)
+    head_count_after_placing(self, scope, outcomes, id) == head_count(@guests, id)
   }
 
   // Joining groups go first, and then larger ones. The sort is stable.
   turns = groups.keys().sorted_by(id => (groups[id].joins.is_empty(), -groups[id].members.size))
   for at, party_id in turns {
     // After every turn, the plan so far could be suggested as it stands.
-    invariant is_sound(self, scope, outcomes) and are_free_seats(free_seats, self, scope, outcomes)
+    invariant is_sound_placing(self, scope, outcomes)
+      and are_free_seats(free_seats, self, scope, outcomes)
     invariant every i, id in turns { outcomes.has(id) == (i < at) }
 
     @place_group(scope, party_id, groups[party_id], edit free_seats, edit outcomes)
@@ -56,17 +57,18 @@ fn Wedding.place_group(
   proved require group.members.size > 0
     and is_group_of(group, self, scope, party_id)
     and not outcomes.has(party_id)
-  proved require is_sound(self, scope, outcomes)
+  proved require is_sound_placing(self, scope, outcomes)
     and are_free_seats(free_seats, self, scope, outcomes)
-  claim is_sound(self, scope, outcomes) and are_free_seats(free_seats, self, scope, outcomes)
+  claim is_sound_placing(self, scope, outcomes)
+    and are_free_seats(free_seats, self, scope, outcomes)
   claim every id: Text {
     outcomes.has(id) == (id == party_id or (old outcomes).has(id))
   }
 
-  barred = Set.of(group.rivals.filter_map(id => @guests[id].seat_given(scope, outcomes)))
+  barred = Set.of(group.rivals.filter_map(id => @guests[id].seat_after_placing(scope, outcomes)))
   prove every id: Text {
     barred.has(id) == any rival, guest in @guests {
-      is_rival(self, scope, party_id, rival) and guest.seat_given(scope, outcomes) == id
+      is_rival(self, scope, party_id, rival) and guest.seat_after_placing(scope, outcomes) == id
     }
   }
 
@@ -77,7 +79,7 @@ fn Wedding.place_group(
   }
 
   prove every id, free in free_seats {
-    if fits_given(self, scope, outcomes, party_id, id) {
+    if group_fits_after_placing(self, scope, outcomes, party_id, id) {
       free >= group.members.size
         and not barred.has(id)
         and every rival in group.rivals { not group.members.has(rival) }
@@ -86,11 +88,12 @@ fn Wedding.place_group(
 
   prove every id, free in free_seats {
     group.can_go_to(id, free, barred)
-      == (may_use(self, scope, party_id, id) and fits_given(self, scope, outcomes, party_id, id))
+      == (may_use(self, scope, party_id, id)
+        and group_fits_after_placing(self, scope, outcomes, party_id, id))
   }
 
   outcome = group.choose_table(free_seats, barred)
-  prove is_fair(self, scope, outcomes, party_id, outcome)
+  prove is_justified_outcome(self, scope, outcomes, party_id, outcome)
   spec before = outcomes
   if outcome is :placed(table_id) { free_seats[table_id] -= group.members.size }
   outcomes[party_id] = outcome

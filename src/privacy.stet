@@ -6,7 +6,9 @@ import ./lemmas/allergy_order
 import ./refusal { Refusal }
 import ./routes/meals
 import ./routes/replies
-import ./wedding { Allergies, Answer, Guest, Wedding, has_plates_of, members_of, takes_back_a_seat }
+import ./wedding {
+  Allergies, Answer, Guest, Wedding, has_plates_of, members_of, reply_reclaims_a_seat,
+}
 
 // ## A caterer
 
@@ -91,7 +93,7 @@ spec fn has_a_return(wedding: Wedding, party_id: Str, answers: Map<Text, Answer>
 proof fn own_return(wedding: Wedding, party_id: Str, answers: Map<Text, Answer>) {
   claim if wedding.invitation(party_id) is some(invitation)
       and invitation.refusal(answers) is none
-      and takes_back_a_seat(wedding, answers) {
+      and reply_reclaims_a_seat(wedding, answers) {
     has_a_return(wedding, party_id, answers)
   }
 

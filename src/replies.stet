@@ -27,7 +27,7 @@ fn with_answers(guests: Map<Text, Guest>, answers: Map<Text, Answer>) -> Map<Tex
 
   claim every table_id: Text {
     head_count(result, table_id)
-      == guests.count((id, guest) => seat_after(guest, answers.get(id)) == table_id)
+      == guests.count((id, guest) => seat_after_reply(guest, answers.get(id)) == table_id)
   }
 
   var answered = copy guests
@@ -48,7 +48,7 @@ pub spec fn is_valid_reply(wedding: Wedding, party_id: Str, answers: Map<Text, A
 }
 
 // The table where the guest would sit, given their part of a reply.
-spec fn seat_after(guest: Guest, answer: Answer?) -> Text? {
+spec fn seat_after_reply(guest: Guest, answer: Answer?) -> Text? {
   is_seated = if answer is some(said) {
     said.is_attending
   } else {
@@ -59,22 +59,22 @@ spec fn seat_after(guest: Guest, answer: Answer?) -> Text? {
 }
 
 // Says that a reply would overfill no table, and seat no pair together.
-pub spec fn fits_the_seating(wedding: Wedding, answers: Map<Text, Answer>) -> Bool {
+pub spec fn seating_holds_after_reply(wedding: Wedding, answers: Map<Text, Answer>) -> Bool {
   (every table_id, table in wedding.tables {
-    wedding.guests.count((id, guest) => seat_after(guest, answers.get(id)) == table_id)
+    wedding.guests.count((id, guest) => seat_after_reply(guest, answers.get(id)) == table_id)
       <= table.seats
   })
     and (every _, pair in wedding.keep_apart {
       if wedding.guests.get(pair.first) is some(first)
           and wedding.guests.get(pair.second) is some(second)
-          and seat_after(first, answers.get(pair.first)) is some(table_id) {
-        seat_after(second, answers.get(pair.second)) != table_id
+          and seat_after_reply(first, answers.get(pair.first)) is some(table_id) {
+        seat_after_reply(second, answers.get(pair.second)) != table_id
       }
     })
 }
 
 // Says that a guest who gave up a seat by declining now accepts after all.
-pub spec fn takes_back_a_seat(wedding: Wedding, answers: Map<Text, Answer>) -> Bool {
+pub spec fn reply_reclaims_a_seat(wedding: Wedding, answers: Map<Text, Answer>) -> Bool {
   any id, answer in answers {
     answer.is_attending
       and wedding.guests.get(id) is some(guest)
@@ -84,11 +84,11 @@ pub spec fn takes_back_a_seat(wedding: Wedding, answers: Map<Text, Answer>) -> B
 }
 
 proof fn only_a_return_needs_a_seat(wedding: Wedding, answers: Map<Text, Answer>) {
-  claim takes_back_a_seat(wedding, answers) or fits_the_seating(wedding, answers)
+  claim reply_reclaims_a_seat(wedding, answers) or seating_holds_after_reply(wedding, answers)
 
-  if not takes_back_a_seat(wedding, answers) {
+  if not reply_reclaims_a_seat(wedding, answers) {
     prove every id, guest in wedding.guests {
-      if seat_after(guest, answers.get(id)) is some(table_id) {
+      if seat_after_reply(guest, answers.get(id)) is some(table_id) {
         guest.table_id == table_id and guest.attendance is not :declined
       }
     }
@@ -112,8 +112,9 @@ pub fn Wedding.reply(edit self, party_id: Str, answers: Map<Text, Answer>) {
   // A reply is refused only for good reason. The seating never stands in the way of a first reply,
   // a decline, a new dish or a new allergy.
   claim succeeds
-    == (is_valid_reply(old self, party_id, answers) and fits_the_seating(old self, answers))
-  claim if not takes_back_a_seat(old self, answers) {
+    == (is_valid_reply(old self, party_id, answers)
+      and seating_holds_after_reply(old self, answers))
+  claim if not reply_reclaims_a_seat(old self, answers) {
     succeeds == is_valid_reply(old self, party_id, answers)
   }
 
@@ -123,7 +124,7 @@ pub fn Wedding.reply(edit self, party_id: Str, answers: Map<Text, Answer>) {
     some(invitation) => match invitation.refusal(answers) {
       some(reason) => fails Refusal(given) and given == reason
       none => succeeds
-        or (takes_back_a_seat(old self, answers) and (fails :kept_apart or fails :table_full))
+        or (reply_reclaims_a_seat(old self, answers) and (fails :kept_apart or fails :table_full))
     }
   }
 
@@ -133,12 +134,12 @@ pub fn Wedding.reply(edit self, party_id: Str, answers: Map<Text, Answer>) {
   proof only_a_return_needs_a_seat(self, answers)
   proposed = with_answers(@guests, answers)
 
-  // This ties the check below to `fits_the_seating`.
+  // This ties the check below to `seating_holds_after_reply`.
   prove every id, guest in @guests {
-    proposed.get(id)?.seat() == seat_after(guest, answers.get(id))
+    proposed.get(id)?.seat() == seat_after_reply(guest, answers.get(id))
   }
 
-  prove fits_the_seating(self, answers)
+  prove seating_holds_after_reply(self, answers)
     == ((every id, table in @tables { head_count(proposed, id) <= table.seats })
       and (every _, pair in @keep_apart { not pair.sits_together(proposed) }))
   @check_seating(proposed)
@@ -183,9 +184,11 @@ pub fn Wedding.record_reply(
   }
 
   // That's the one reason to refuse it that the party's own reply lacks, and it comes last.
-  spec is_fair = is_valid_reply(old self, party_id, answers) and fits_the_seating(old self, answers)
-  claim succeeds == (is_fair and lists_what_it_removes(old self, answers, may_remove))
-  claim if fails { (fails :allergy_would_be_lost) == is_fair }
+  spec would_accept_own_reply =
+    is_valid_reply(old self, party_id, answers) and seating_holds_after_reply(old self, answers)
+  claim succeeds
+    == (would_accept_own_reply and lists_what_it_removes(old self, answers, may_remove))
+  claim if fails { (fails :allergy_would_be_lost) == would_accept_own_reply }
 
   loses_one = answers.any((id, answer) => {
     @guests.get(id) is some(guest)
@@ -213,7 +216,7 @@ spec fn would_sit_at(guest: Guest, table_id: Str, party_id: Str) -> Bool {
 }
 
 // Says that taking back a party's reply would overfill no table, and seat no pair together.
-spec fn can_all_return(wedding: Wedding, party_id: Str) -> Bool {
+spec fn seating_holds_after_take_back(wedding: Wedding, party_id: Str) -> Bool {
   (every table_id, table in wedding.tables {
     wedding.guests.count((_, guest) => would_sit_at(guest, table_id, party_id)) <= table.seats
   })
@@ -227,7 +230,7 @@ spec fn can_all_return(wedding: Wedding, party_id: Str) -> Bool {
 }
 
 // Says that a member of the party gave up a seat by declining.
-spec fn gave_up_a_seat(wedding: Wedding, party_id: Str) -> Bool {
+spec fn take_back_reclaims_a_seat(wedding: Wedding, party_id: Str) -> Bool {
   any _, guest in wedding.guests {
     guest.party_id == party_id and guest.attendance is :declined and guest.table_id is not none
   }
@@ -254,10 +257,10 @@ pub fn Wedding.take_back_reply(edit self, party_id: Str) {
     fails :no_such_party
   } else if @are_meals_closed {
     fails :meals_closed
-  } else if can_all_return(old self, party_id) {
+  } else if seating_holds_after_take_back(old self, party_id) {
     succeeds
   } else {
-    gave_up_a_seat(old self, party_id) and (fails :kept_apart or fails :table_full)
+    take_back_reclaims_a_seat(old self, party_id) and (fails :kept_apart or fails :table_full)
   }
 
   if not @parties.has(party_id) { fail Refusal.no_such_party }

@@ -9,7 +9,9 @@ import server/http { SignedIn }
 import server/saved_state { Tx }
 import server/store
 import ./refusal { Refusal }
-import ./wedding { Answer, Invitation, Name, Order, Wedding, fits_the_seating, is_valid_reply }
+import ./wedding {
+  Answer, Invitation, Name, Order, Wedding, seating_holds_after_reply, is_valid_reply,
+}
 
 pub type Holder = couple | party(Text) | caterer
 

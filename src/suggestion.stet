@@ -65,7 +65,7 @@ spec fn may_use(wedding: Wedding, scope: Scope, party_id: Str, table_id: Str) ->
 }
 
 // Says that the party's group could still go to the table, once the moves are made.
-spec fn would_fit(
+spec fn group_fits_after_moves(
   wedding: Wedding,
   scope: Scope,
   moves: Map<Text, Move>,
@@ -73,12 +73,12 @@ spec fn would_fit(
   table_id: Str,
 ) -> Bool {
   wedding.tables.get(table_id) is some(table)
-    and head_count_after(wedding, moves, table_id) + group_size(wedding, scope, party_id)
+    and head_count_after_moves(wedding, moves, table_id) + group_size(wedding, scope, party_id)
       <= table.seats
     and every id, guest in wedding.guests {
       if is_rival(wedding, scope, party_id, id) {
         not is_in_group(wedding, scope, party_id, id)
-          and seat_after_move(guest, moves.get(id)) != table_id
+          and seat_after_moves(guest, moves.get(id)) != table_id
       }
     }
 }
@@ -126,7 +126,7 @@ pub fn Wedding.suggest(self, scope: Scope) -> Suggestion {
     every party_id, _ in result.left_out {
       group_size(self, scope, party_id) > 0 and every table_id, _ in @tables {
         not may_use(self, scope, party_id, table_id)
-          or not would_fit(self, scope, result.moves, party_id, table_id)
+          or not group_fits_after_moves(self, scope, result.moves, party_id, table_id)
       }
     }
   }
@@ -150,11 +150,12 @@ pub fn Wedding.suggest(self, scope: Scope) -> Suggestion {
   }
 
   prove every id, guest in @guests {
-    seat_after_move(guest, suggestion.moves.get(id)) == guest.seat_given(scope, outcomes)
+    seat_after_moves(guest, suggestion.moves.get(id)) == guest.seat_after_placing(scope, outcomes)
   }
 
   prove every id: Text {
-    head_count_after(self, suggestion.moves, id) == head_count_given(self, scope, outcomes, id)
+    head_count_after_moves(self, suggestion.moves, id)
+      == head_count_after_placing(self, scope, outcomes, id)
   }
 
   suggestion

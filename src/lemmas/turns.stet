@@ -1,17 +1,17 @@
 // What holds between the turns of a suggestion, and lemmas that each turn keeps it so.
 part of wedding
 
-spec fn head_count_given(
+spec fn head_count_after_placing(
   wedding: Wedding,
   scope: Scope,
   outcomes: Map<Text, Outcome>,
   table_id: Str,
 ) -> Int {
-  wedding.guests.count((_, guest) => guest.seat_given(scope, outcomes) == table_id)
+  wedding.guests.count((_, guest) => guest.seat_after_placing(scope, outcomes) == table_id)
 }
 
-// This is `would_fit`, partway through a suggestion.
-spec fn fits_given(
+// This is `group_fits_after_moves`, partway through a suggestion.
+spec fn group_fits_after_placing(
   wedding: Wedding,
   scope: Scope,
   outcomes: Map<Text, Outcome>,
@@ -19,34 +19,35 @@ spec fn fits_given(
   table_id: Str,
 ) -> Bool {
   wedding.tables.get(table_id) is some(table)
-    and head_count_given(wedding, scope, outcomes, table_id) + group_size(wedding, scope, party_id)
+    and head_count_after_placing(wedding, scope, outcomes, table_id)
+        + group_size(wedding, scope, party_id)
       <= table.seats
     and every id, guest in wedding.guests {
       if is_rival(wedding, scope, party_id, id) {
         not is_in_group(wedding, scope, party_id, id)
-          and guest.seat_given(scope, outcomes) != table_id
+          and guest.seat_after_placing(scope, outcomes) != table_id
       }
     }
 }
 
 // Says that the groups so far break no rule, and that those left out have nowhere to go.
-spec fn is_sound(wedding: Wedding, scope: Scope, outcomes: Map<Text, Outcome>) -> Bool {
+spec fn is_sound_placing(wedding: Wedding, scope: Scope, outcomes: Map<Text, Outcome>) -> Bool {
   (every id, table in wedding.tables {
-    head_count_given(wedding, scope, outcomes, id) <= table.seats
+    head_count_after_placing(wedding, scope, outcomes, id) <= table.seats
   })
     and (every _, pair in wedding.keep_apart {
       if wedding.guests.get(pair.first) is some(first)
           and wedding.guests.get(pair.second) is some(second)
-          and first.seat_given(scope, outcomes) is some(table_id) {
-        second.seat_given(scope, outcomes) != table_id
+          and first.seat_after_placing(scope, outcomes) is some(table_id) {
+        second.seat_after_placing(scope, outcomes) != table_id
       }
     })
     and (every party_id, outcome in outcomes {
-      is_fair(wedding, scope, outcomes, party_id, outcome)
+      is_justified_outcome(wedding, scope, outcomes, party_id, outcome)
     })
 }
 
-spec fn is_fair(
+spec fn is_justified_outcome(
   wedding: Wedding,
   scope: Scope,
   outcomes: Map<Text, Outcome>,
@@ -57,7 +58,7 @@ spec fn is_fair(
     :placed(table_id) => may_use(wedding, scope, party_id, table_id)
     :left_out(_) => every table_id, _ in wedding.tables {
       not may_use(wedding, scope, party_id, table_id)
-        or not fits_given(wedding, scope, outcomes, party_id, table_id)
+        or not group_fits_after_placing(wedding, scope, outcomes, party_id, table_id)
     }
   }
 }
@@ -73,7 +74,7 @@ spec fn are_free_seats(
   })
     and every id, free in free_seats {
       wedding.tables.get(id) is some(table)
-        and free == table.seats - head_count_given(wedding, scope, outcomes, id)
+        and free == table.seats - head_count_after_placing(wedding, scope, outcomes, id)
     }
 }
 
@@ -99,8 +100,8 @@ proof fn counts_grow(
 ) {
   require is_next(before, after, party_id, outcome)
   claim every id: Text {
-    head_count_given(wedding, scope, after, id)
-      == head_count_given(wedding, scope, before, id)
+    head_count_after_placing(wedding, scope, after, id)
+      == head_count_after_placing(wedding, scope, before, id)
         + if outcome == :placed(id) { group_size(wedding, scope, party_id) } else { 0 }
   }
 }
@@ -114,25 +115,29 @@ proof fn stays_sound(
   party_id: Text,
   outcome: Outcome,
 ) {
-  require is_next(before, after, party_id, outcome) and is_sound(wedding, scope, before)
-  require is_fair(wedding, scope, before, party_id, outcome)
-  require if outcome is :placed(id) { fits_given(wedding, scope, before, party_id, id) }
-  claim is_sound(wedding, scope, after)
+  require is_next(before, after, party_id, outcome) and is_sound_placing(wedding, scope, before)
+  require is_justified_outcome(wedding, scope, before, party_id, outcome)
+  require if outcome is :placed(id) {
+    group_fits_after_placing(wedding, scope, before, party_id, id)
+  }
+
+  claim is_sound_placing(wedding, scope, after)
 
   counts_grow(wedding, scope, before, after, party_id, outcome)
   prove every _, guest in wedding.guests {
-    guest.seat_given(scope, before) is none
-      or guest.seat_given(scope, after) == guest.seat_given(scope, before)
+    guest.seat_after_placing(scope, before) is none
+      or guest.seat_after_placing(scope, after) == guest.seat_after_placing(scope, before)
   }
 
   prove every id: Text {
-    head_count_given(wedding, scope, before, id) <= head_count_given(wedding, scope, after, id)
+    head_count_after_placing(wedding, scope, before, id)
+      <= head_count_after_placing(wedding, scope, after, id)
   }
 
   prove every other: Text {
     every id, _ in wedding.tables {
-      if fits_given(wedding, scope, after, other, id) {
-        fits_given(wedding, scope, before, other, id)
+      if group_fits_after_placing(wedding, scope, after, other, id) {
+        group_fits_after_placing(wedding, scope, before, other, id)
       }
     }
   }
