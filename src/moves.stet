@@ -24,17 +24,19 @@ spec fn is_broken_after_moves(pair: Pair, wedding: Wedding, moves: Map<Text, Mov
     and seat_after_moves(second, moves.get(pair.second)) == table_id
 }
 
-// Says that nothing is wrong with any move, or with the seating that they end in.
-spec fn are_fair_moves(wedding: Wedding, moves: Map<Text, Move>) -> Bool {
-  (every id, move in moves {
+// Says that nothing is wrong with any move, unless it's the seating that they end in.
+spec fn are_valid_moves(wedding: Wedding, moves: Map<Text, Move>) -> Bool {
+  every id, move in moves {
     wedding.guests.get(id) is some(guest)
       and guest.table_id == move.from
       and (if move.to is some(to) { wedding.tables.has(to) and guest.attendance is not :declined })
-  })
+  }
+}
+
+// Says that the moves would overfill no table, and seat no pair together.
+spec fn seating_holds_after_moves(wedding: Wedding, moves: Map<Text, Move>) -> Bool {
+  (every id, table in wedding.tables { head_count_after_moves(wedding, moves, id) <= table.seats })
     and (every _, pair in wedding.keep_apart { not is_broken_after_moves(pair, wedding, moves) })
-    and (every id, table in wedding.tables {
-      head_count_after_moves(wedding, moves, id) <= table.seats
-    })
 }
 
 fn with_moves(guests: Map<Text, Guest>, moves: Map<Text, Move>) -> Map<Text, Guest> {
@@ -73,7 +75,8 @@ pub fn Wedding.move_guests(edit self, moves: Map<Text, Move>) {
   claim identical(self, Wedding { ..old self, guests: @guests })
 
   // A list is refused only for good reason.
-  claim succeeds == are_fair_moves(old self, moves)
+  claim succeeds
+    == (are_valid_moves(old self, moves) and seating_holds_after_moves(old self, moves))
 
   // A clash names just the rules that would be broken, or just the tables that would overflow.
   claim if fails Clash.rules(ids) {

@@ -210,26 +210,31 @@ fn Guest.would_lose_an_allergy(self, answer: Answer, may_remove: [Text]) -> Bool
   @allergies.any(allergy => not kept.has(allergy) and not may_remove.has(allergy))
 }
 
-// Says that the guest would sit at the table if all of this party were awaited.
-spec fn would_sit_at(guest: Guest, table_id: Str, party_id: Str) -> Bool {
-  guest.table_id == table_id and (guest.party_id == party_id or guest.attendance is not :declined)
+// The table where the guest would sit if all of this party were awaited.
+spec fn seat_after_take_back(guest: Guest, party_id: Str) -> Text? {
+  if guest.party_id == party_id or guest.attendance is not :declined {
+    guest.table_id
+  } else {
+    none
+  }
 }
 
 // Says that taking back a party's reply would overfill no table, and seat no pair together.
 spec fn seating_holds_after_take_back(wedding: Wedding, party_id: Str) -> Bool {
   (every table_id, table in wedding.tables {
-    wedding.guests.count((_, guest) => would_sit_at(guest, table_id, party_id)) <= table.seats
+    wedding.guests.count((_, guest) => seat_after_take_back(guest, party_id) == table_id)
+      <= table.seats
   })
     and (every _, pair in wedding.keep_apart {
       if wedding.guests.get(pair.first) is some(first)
           and wedding.guests.get(pair.second) is some(second)
-          and first.table_id is some(table_id) {
-        not (would_sit_at(first, table_id, party_id) and would_sit_at(second, table_id, party_id))
+          and seat_after_take_back(first, party_id) is some(table_id) {
+        seat_after_take_back(second, party_id) != table_id
       }
     })
 }
 
-// Says that a member of the party gave up a seat by declining.
+// Says that a member of the party gave up a seat by declining, and so would return to it.
 spec fn take_back_reclaims_a_seat(wedding: Wedding, party_id: Str) -> Bool {
   any _, guest in wedding.guests {
     guest.party_id == party_id and guest.attendance is :declined and guest.table_id is not none

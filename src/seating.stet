@@ -1,4 +1,9 @@
 // The tables, and who sits at each.
+//
+// Claims describe the seating that an edit would leave by names such as `seat_after_reply` and
+// `seating_holds_after_reply`. Those that end in `take_back`, `moves` and `placing` are the same
+// ideas for taking back a reply, a list of moves and the groups that a suggestion has placed so
+// far.
 part of wedding
 
 // The table where the guest sits. One who has declined sits nowhere.

@@ -95,7 +95,9 @@ pub fn Wedding.suggest(self, scope: Scope) -> Suggestion {
       }))
 
   // `move_guests` accepts the moves.
-  claim if succeeds { are_fair_moves(self, result.moves) }
+  claim if succeeds {
+    are_valid_moves(self, result.moves) and seating_holds_after_moves(self, result.moves)
+  }
 
   // Only a guest who has no table is moved, and only to one that their group may use.
   claim if succeeds {

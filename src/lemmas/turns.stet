@@ -30,8 +30,12 @@ spec fn group_fits_after_placing(
     }
 }
 
-// Says that the groups so far break no rule, and that those left out have nowhere to go.
-spec fn is_sound_placing(wedding: Wedding, scope: Scope, outcomes: Map<Text, Outcome>) -> Bool {
+// Says that the groups that are placed so far would overfill no table, and seat no pair together.
+spec fn seating_holds_after_placing(
+  wedding: Wedding,
+  scope: Scope,
+  outcomes: Map<Text, Outcome>,
+) -> Bool {
   (every id, table in wedding.tables {
     head_count_after_placing(wedding, scope, outcomes, id) <= table.seats
   })
@@ -42,11 +46,16 @@ spec fn is_sound_placing(wedding: Wedding, scope: Scope, outcomes: Map<Text, Out
         second.seat_after_placing(scope, outcomes) != table_id
       }
     })
-    and (every party_id, outcome in outcomes {
-      is_justified_outcome(wedding, scope, outcomes, party_id, outcome)
-    })
 }
 
+// Says that the plan so far could be suggested as it stands.
+spec fn is_sound_placing(wedding: Wedding, scope: Scope, outcomes: Map<Text, Outcome>) -> Bool {
+  seating_holds_after_placing(wedding, scope, outcomes) and every party_id, outcome in outcomes {
+    is_justified_outcome(wedding, scope, outcomes, party_id, outcome)
+  }
+}
+
+// Says that the group is at a table that it may use, or else has nowhere to go.
 spec fn is_justified_outcome(
   wedding: Wedding,
   scope: Scope,
