@@ -3,62 +3,42 @@
 
 Set PROGRAM to the built server's full path, and PORT to a free port.
 """
-import http.client, json, os, subprocess, tempfile
+import os, sys
+
+sys.path.append(os.path.join(os.path.dirname(__file__), "..", "test"))
+from built_server import Client, Server
 
 GUESTS, TABLES = 2000, 500
+client = Client()
+call, send = client.call, client.send
 
 
-def send(token, method, path, body):
-    headers = {"content-type": "application/json"}
-    if token:
-        headers["authorization"] = f"Bearer {token}"
-    connection.request(method, path, body, headers)
-    response = connection.getresponse()
-    return response.status, json.loads(response.read() or "null")
-
-
-def post(token, path, body):
-    status, reply = send(token, "POST", path, json.dumps(body))
-    assert status < 300, (path, status, reply)
-    return reply
-
-
-def tables_of_guests():
-    parties = send(couple, "GET", "/wedding", None)[1]["parties"]
+def tables_of_guests(couple):
+    parties = call(couple, "GET", "/wedding")["parties"]
     return [party["guests"][0]["table"] for party in parties]
 
 
-folder = tempfile.TemporaryDirectory()
-server = subprocess.Popen(
-    [os.environ["PROGRAM"]], cwd=folder.name, stdout=subprocess.PIPE, stderr=subprocess.DEVNULL
-)
-try:
-    assert server.stdout.readline(), "the server didn't start"
-    connection = http.client.HTTPConnection("127.0.0.1", int(os.environ["PORT"]), timeout=60)
-    couple = post(None, "/weddings", {"name": "Kim and Lee"})["token"]
-    dish = post(couple, "/dishes", {"name": "Trout"})["id"]
-    tables = [post(couple, "/tables", {"name": "Table", "seats": 4})["id"] for _ in range(TABLES)]
+with Server():
+    couple = call(None, "POST", "/weddings", {"name": "Kim and Lee"})["token"]
+    dish = call(couple, "POST", "/dishes", {"name": "Trout"})["id"]
+    tables = [call(couple, "POST", "/tables", {"name": "Table", "seats": 4})["id"] for _ in range(TABLES)]
     guests = []
     for _ in range(GUESTS):
-        party = post(couple, "/parties", {"name": "Party", "guests": ["Guest"]})
+        party = call(couple, "POST", "/parties", {"name": "Party", "guests": ["Guest"]})
         guests.append(party["guests"][0]["id"])
         answer = {"id": guests[-1], "attending": True, "dish": dish}
-        post(party["token"], "/invitation/reply", {"guests": [answer]})
+        call(party["token"], "POST", "/invitation/reply", {"guests": [answer]})
     for first, second in zip(guests, guests[1:]):
-        post(couple, "/keep-apart", {"first": first, "second": second})
+        call(couple, "POST", "/keep-apart", {"first": first, "second": second})
 
     dealt = [tables[n % TABLES] for n in range(GUESTS)]
     moves = [{"guest": guest, "from": None, "to": to} for guest, to in zip(guests, dealt)]
-    assert post(couple, "/seating/suggest", {}) == {"moves": moves, "left_out": []}
-    assert send(couple, "POST", "/seating/moves", json.dumps({"moves": moves})) == (204, None)
-    assert tables_of_guests() == dealt
+    assert call(couple, "POST", "/seating/suggest", {}) == {"moves": moves, "left_out": []}
+    assert send(couple, "POST", "/seating/moves", {"moves": moves}) == (204, None)
+    assert tables_of_guests(couple) == dealt
 
     # Every table is full, and everyone goes to the next.
     onward = dealt[1:] + dealt[:1]
-    body = json.dumps({"moves": [{"guest": g, "from": a, "to": b} for g, a, b in zip(guests, dealt, onward)]})
+    body = {"moves": [{"guest": g, "from": a, "to": b} for g, a, b in zip(guests, dealt, onward)]}
     assert send(couple, "POST", "/seating/moves", body) == (204, None)
-    assert tables_of_guests() == onward
-finally:
-    server.kill()
-    server.wait()
-    folder.cleanup()
+    assert tables_of_guests(couple) == onward

@@ -3,28 +3,15 @@
 
 A simulation can't show this, since the delay is the CPU time that it takes to save a large wedding.
 """
-import http.client, json, os, subprocess
+import os
 from concurrent.futures import FIRST_COMPLETED, ThreadPoolExecutor, wait
+
+from built_server import Client, Server
 
 WRITERS = 40
 
-
-def call(token, method, path, body):
-    headers = {"content-type": "application/json"}
-    if token:
-        headers["authorization"] = f"Bearer {token}"
-    connection = http.client.HTTPConnection("127.0.0.1", int(os.environ["PORT"]), timeout=60)
-    connection.request(method, path, json.dumps(body), headers)
-    response = connection.getresponse()
-    text = response.read()
-    connection.close()
-    assert response.status < 300, (method, path, response.status, text)
-    return json.loads(text) if text else None
-
-
-server = subprocess.Popen([os.environ["PROGRAM"]], stdout=subprocess.PIPE, stderr=open("log", "a"))
-try:
-    assert server.stdout.readline(), "the server didn't start"
+with Server():
+    call = Client().call
     busy, quiet = (call(None, "POST", "/weddings", {"name": name})["token"] for name in "ab")
     parties = [
         call(busy, "POST", "/parties", {"name": "Party", "guests": ["Guest"] * (2000 // WRITERS)})
@@ -39,16 +26,14 @@ try:
 
     with ThreadPoolExecutor(WRITERS) as pool:
         burst = [
-            pool.submit(call, party["token"], "POST", "/invitation/reply", {"guests": []})
+            pool.submit(Client().call, party["token"], "POST", "/invitation/reply", {"guests": []})
             for party in parties
         ]
         wait(burst, return_when=FIRST_COMPLETED)
-        call(quiet, "PATCH", "/wedding", {"name": "Kim and Lee"})
+        Client().call(quiet, "PATCH", "/wedding", {"name": "Kim and Lee"})
         went_first = sum(write.done() for write in burst)
         for write in burst:
             write.result()
 
     print(f"{went_first} of {WRITERS} writes went first")
     assert went_first <= WRITERS // 2, "the other wedding waited for most of the burst"
-finally:
-    server.kill()

@@ -4,42 +4,17 @@
 It has the most guests and dishes, with the longest names and allergies. Each table, seat and rule
 takes a request of its own, so it has few of those unless it's run with --full, as slow/ does.
 """
-import http.client, json, os, subprocess, sys, time
+import json, sys
+
+from built_server import Client, Server
 
 FULL = "--full" in sys.argv
 GUESTS, DISHES = 2000, 100
 PARTIES, TABLES, SEATED, RULES = (2000, 500, 2000, 5000) if FULL else (2, 10, 40, 20)
 MIB = 1 << 20
-slowest = {}
 
-
-def start():
-    global connection
-    began = time.monotonic()
-    server = subprocess.Popen([os.environ["PROGRAM"]], stdout=subprocess.PIPE, stderr=open("log", "a"))
-    assert server.stdout.readline(), "the server didn't start"
-    slowest["startup"] = time.monotonic() - began
-    connection = http.client.HTTPConnection("127.0.0.1", int(os.environ["PORT"]), timeout=60)
-    return server
-
-
-def call(token, method, path, body=None, refusal=None):
-    headers = {"content-type": "application/json"}
-    if token:
-        headers["authorization"] = f"Bearer {token}"
-    sent = None if body is None else json.dumps(body, ensure_ascii=False).encode()
-    began = time.monotonic()
-    connection.request(method, path, sent, headers)
-    response = connection.getresponse()
-    text = response.read()
-    route = method + " " + "/".join(":id" if len(part) > 20 else part for part in path.split("/"))
-    slowest[route] = max(slowest.get(route, 0), time.monotonic() - began)
-    reply = json.loads(text) if text else None
-    if refusal:
-        assert response.status >= 400 and reply["error"] == refusal, (route, response.status, reply)
-    else:
-        assert response.status < 300, (route, response.status, reply)
-    return reply
+client = Client()
+call = client.call
 
 
 def longest(word, size=200, filler="x"):
@@ -50,8 +25,7 @@ def moves(before, after):
     return {"moves": [{"guest": id, "from": before.get(id), "to": after.get(id)} for id in before | after]}
 
 
-server = start()
-try:
+with Server() as server:
     couple = call(None, "POST", "/weddings", {"name": longest("Wedding")})["token"]
     cook = call(couple, "POST", "/tokens", {"role": "caterer", "label": "Cook"})["token"]
     dishes = [call(couple, "POST", "/dishes", {"name": longest(f"Dish {n} ")})["id"] for n in range(DISHES)]
@@ -93,10 +67,8 @@ try:
     # A body of exactly 1 MiB is read, and a longer one is refused for its length alone.
     filler = "x" * (MIB - len(json.dumps(moves({"": None}, {}))))
     call(couple, "POST", "/seating/moves", moves({filler: None}, {}), refusal="no_such_guest")
-    too_long = {"authorization": f"Bearer {couple}", "content-length": MIB + 1}
-    connection.request("POST", "/seating/moves", headers=too_long)
-    assert connection.getresponse().status == 413
-    connection.close()
+    assert client.send(couple, "POST", "/seating/moves", headers={"content-length": MIB + 1})[0] == 413
+    client.close()
 
     call(couple, "POST", "/swaps", {"first": guests[0], "second": guests[TABLES]})
     assert call(couple, "GET", "/meals/names") == {"dishes": [], "guests": [], "texts": []}
@@ -104,8 +76,8 @@ try:
     plan = call(couple, "GET", "/wedding")
 
     server.kill()
-    server.wait()
-    server = start()
+    client.close()
+    server.start()
     assert call(couple, "GET", "/wedding") == plan
     assert len(call(parties[0]["token"], "GET", "/invitation")["guests"]) == GUESTS // PARTIES
     assert len(call(couple, "GET", "/tokens")["tokens"]) == PARTIES + 2
@@ -161,9 +133,7 @@ try:
     call(couple, "DELETE", f"/tables/{tables[0]}")
     call(couple, "DELETE", "/wedding")
 
-    server.terminate()
-    assert server.wait(20) == 0, "the server didn't stop cleanly"
-finally:
-    server.kill()
-    for route, seconds in slowest.items():
-        print(f"{seconds * 1000:7.0f} ms  {route}")
+    server.stop()
+
+for route, seconds in ({"startup": server.startup_seconds} | client.slowest).items():
+    print(f"{seconds * 1000:7.0f} ms  {route}")
