@@ -62,8 +62,6 @@ Meals:
 - Words are split at spaces, punctuation and symbols, and a dot above an i isn't an accent. The common
   words that aren't names are: and, for, of, the, to, with, plus, one, baby, child and guest.
 - `GET /meals/names` lists what's held now, even if meals are closed and it was allowed.
-- Closing needs a dish for everyone who's coming, so for a guest who won't eat, put "No meal" on the
-  menu.
 - Closing meals that are already closed changes nothing, whatever is held. A missing dish is
   reported before a held text. A body with any field but `allow` gets 400.
 - While meals are closed, all replies and menu edits are refused, and so is removing a guest who's

@@ -1,9 +1,14 @@
 # Wedding guest allocation desk
 
-An HTTP service where couples manage invitations, meals and seating, guests reply for their own
-party, and caterers see only the final meal totals and allergies.
+This is an HTTP service for planning a wedding. The couple invites parties, such as households, with
+a named place for each person. Each party replies for its own members, and says who's coming, what
+they'll eat and what they're allergic to. The couple seats everyone, and can keep two guests at
+different tables. Once the couple closes meals, their caterer gets an order that has each dish's
+total and the allergies to cook around, without the guest list.
 
 ## Running it
+
+Build the server and start it:
 
     stet build
     tmp/main
@@ -13,24 +18,60 @@ before it responds. Tokens travel in a header, so put it behind TLS if others ar
 Behind a proxy, set `STET_BEHIND_PROXY=https`, or all couples share one address's ten new weddings an
 hour.
 
-This takes a wedding from its first invitation to its order, with curl and jq:
+## From invitations to the order
+
+Run these commands in order, in a second terminal. They need curl and jq, and each comment shows what
+the command above it prints.
+
+First the couple starts a wedding, puts a dish on the menu and invites two parties. The couple and
+each party get a token to sign in with.
 
 ```sh
 call() { curl -s -X "$2" "127.0.0.1:8080$3" -H "Authorization: Bearer $1" --json "$4"; }
+field() { echo "$1" | jq -r "$2"; }
 
 couple=$(curl -s 127.0.0.1:8080/weddings --json '{"name": "Kim and Lee"}' | jq -r .token)
-trout=$(call $couple POST /dishes '{"name": "Trout"}' | jq .id)
-invited=$(call $couple POST /parties '{"name": "The Smiths", "guests": ["Ann", "Bob"]}')
-smiths=$(echo "$invited" | jq -r .token)
-ann=$(echo "$invited" | jq '.guests[0].id')
+trout=$(call $couple POST /dishes '{"name": "Trout"}' | jq -r .id)
+smiths=$(call $couple POST /parties '{"name": "The Smiths", "guests": ["Ann Smith", "Bob Smith"]}')
+whites=$(call $couple POST /parties '{"name": "The Whites", "guests": ["Cy White"]}')
+ann=$(field "$smiths" '.guests[0].id')
+bob=$(field "$smiths" '.guests[1].id')
+cy=$(field "$whites" '.guests[0].id')
+```
 
-call $smiths POST /invitation/reply \
-  '{"guests": [{"id": '$ann', "attending": true, "dish": '$trout', "allergies": ["nuts", "egg"]}]}'
+Each party replies with its own token. Allergies are free text.
 
+```sh
+call $(field "$smiths" .token) POST /invitation/reply '{"guests": [
+  {"id": "'$ann'", "attending": true, "dish": "'$trout'", "allergies": ["nuts", "soy"]},
+  {"id": "'$bob'", "attending": true, "dish": "'$trout'"}]}'
+call $(field "$whites" .token) POST /invitation/reply '{"guests": [
+  {"id": "'$cy'", "attending": true, "dish": "'$trout'"}]}'
+```
+
+The couple adds two tables, keeps Bob and Cy apart, and seats everyone as the desk suggests. A move
+that would put those two together is then refused.
+
+```sh
+top=$(call $couple POST /tables '{"name": "Top", "seats": 8}' | jq -r .id)
+side=$(call $couple POST /tables '{"name": "Side", "seats": 4}' | jq -r .id)
+rule=$(call $couple POST /keep-apart '{"first": "'$bob'", "second": "'$cy'"}' | jq -r .id)
+moves=$(call $couple POST /seating/suggest '{}' | jq '{moves}')
+call $couple POST /seating/moves "$moves"
+call $couple GET /wedding | jq -c '.tables | map({name, seated: (.guests | length)})'
+# [{"name":"Top","seated":2},{"name":"Side","seated":1}]
+call $couple PUT /guests/$cy/seat '{"table": "'$top'"}' | jq -r .error
+# kept_apart
+```
+
+Last, the couple gives their caterer a token and closes meals, and the caterer reads the order.
+Everyone who's coming needs a dish by then, so for a guest who won't eat, put "No meal" on the menu.
+
+```sh
 caterer=$(call $couple POST /tokens '{"role": "caterer", "label": "Fine Foods"}' | jq -r .token)
 call $couple POST /meals/close
-call $caterer GET /order
-# {"revision":1,"dishes":[{"dish":"Trout","total":1,"allergies":[["nuts","egg"]]}]}
+call $caterer GET /order | jq -c .
+# {"revision":1,"dishes":[{"dish":"Trout","total":3,"allergies":[["nuts","soy"]]}]}
 ```
 
 ## The API
@@ -107,13 +148,11 @@ they're kept from would sit there, or it has no room, the request gets 409 `kept
 
 ## Seating the whole room
 
-Ask for a suggestion, change what you like, and send its moves. Both work while meals are closed.
+Ask for a suggestion, change what you like, and send its moves, as the example above does. Both work
+while meals are closed. A suggestion looks like this:
 
-```sh
-call $couple POST /tables '{"name": "Top", "seats": 8}'
-suggestion=$(call $couple POST /seating/suggest '{"awaited": true}')
-# {"moves":[{"guest":"…","from":null,"to":"…"},…],"left_out":[]}
-call $couple POST /seating/moves "$(echo "$suggestion" | jq '{moves}')"
+```json
+{"moves": [{"guest": "…", "from": null, "to": "…"}], "left_out": [{"party": "…", "reason": "no_room"}]}
 ```
 
 `parties` and `tables` limit a suggestion to those. A missing list means all, and an empty one none.
@@ -152,12 +191,22 @@ never refused for its words, and the couple decides when they close meals.
 A dish's name, or an allergy of a guest who's coming, is **held** if any word of it is a word of any
 guest's name, in any party, coming or not. Initials, numbers and a few common words such as "and" or
 "plus" don't count. `GET /meals/names` lists each held text once, sorted by its bytes. Closing gets
-409 `name_in_order` until the couple has reworded each one, or allows it, byte for byte:
+409 `name_in_order` until the couple has reworded each one, or allows it, byte for byte.
+
+To go on with the example above, say that the couple reopens meals to record that Cy White can't eat
+egg white:
 
 ```sh
-call $couple GET /meals/names
-# {"dishes":[],"guests":["…"],"texts":["egg white"]}, since Ann White is invited
+call $couple POST /meals/reopen
+call $couple POST /parties/$(field "$whites" .id)/reply '{"guests": [
+  {"id": "'$cy'", "attending": true, "allergies": ["egg white"]}]}'
+call $couple POST /meals/close | jq -r .error
+# name_in_order
+call $couple GET /meals/names | jq -c .texts
+# ["egg white"]
 call $couple POST /meals/close '{"allow": ["egg white"]}'
+call $caterer GET /order | jq -c .
+# {"revision":2,"dishes":[{"dish":"Trout","total":3,"allergies":[["egg white"],["nuts","soy"]]}]}
 ```
 
 Words are found, in names and texts alike, as if invisible characters (those that Unicode calls
