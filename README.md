@@ -225,9 +225,26 @@ after reopening. Its other entries are ignored.
 - A name that's joined to another word, such as "花子さん" for 田中 花子. An invisible character
   doesn't separate two words.
 
-## What's proved
+## What's proved and what's tested
 
-Replies and seating:
+A proof covers every possible plan and edit, and a test only the cases that it tries. In short, it's
+proved that:
+- A party replies only for its own named places, and a reply that the couple records erases no
+  allergy unless they list it.
+- Two guests who must be kept apart never share a table, and no table has more guests than seats.
+- There's no order until meals are closed. It then has the exact totals and the allergies of everyone
+  who's coming, and stays the same until they're reopened.
+- Only the couple is handed the plan. A party gets its own invitation, and a caterer gets an order
+  that says nothing of who the guests are, unless someone typed that into an allergy or a dish's name.
+
+Finding such a name in a text is only tested, and misses some. Reading requests, signing in, saving,
+and coping with crashes and load are only tested too, as is which table a suggestion picks.
+
+`stet prove` checks the proofs, and `stet test --scripts` runs the tests, apart from those in slow/.
+The rest of this page gives the details.
+
+### Proved of replies and seating
+
 - A reply is accepted only for the party's own named places, and never makes a new one. A party's
   token changes nothing but its members' answers, and a caterer's changes nothing in the plan.
 - While meals are open, a party's reply for its own members, with dishes from the menu, is accepted
@@ -259,7 +276,8 @@ Replies and seating:
   their party are removed.
 - An edit to a plan that's refused changes nothing.
 
-The order:
+### Proved of the order
+
 - Only closing closes meals, and only reopening opens them. Each is called by just one handler.
 - Open meals can be closed exactly when everyone who's coming has a dish and every held text is
   allowed.
@@ -273,7 +291,8 @@ The order:
   gets exactly one plate, with all of them.
 - No edit but reopening changes a closed order.
 
-Who sees what:
+### Proved of who sees what
+
 - A plan and a list of tokens are handed only to a token of their couple, an invitation only to its
   party, and an order only to that wedding's caterers and couple. None of those callers is refused,
   except for an order while meals are open.
@@ -307,31 +326,32 @@ Who sees what:
 Two things are checked at run time, before each change is saved: who may change a plan or a token,
 and that a keep-apart rule goes only in a change that does nothing else to the plan.
 
-## What's only tested
+### Only tested
 
-- Finding a token by its hash, passing a request to the right handler and its fields to the right
-  edit, and turning results into JSON.
-- That the other fair edits are accepted, such as a removal or a table's new size, and that they
-  leave other dishes, tables and parties alone. Adding and removing each kind of thing, replies,
-  taking them back, seating, resizing and closing are compared with a plain model.
-- Whether taking back a reply gets `kept_apart` or `table_full`, when the seating is in the way.
-- The order in which groups are placed, which fitting table each takes, the `reason` for one that's
-  left out and the order of a suggestion's lists. They're compared with a plain model.
-- That a guest who's listed twice is refused, which refusal a list of moves gets, and the order of
-  its ids.
-- How a text is split into words, which of them count as names, and the ids and the sorting in
-  `GET /meals/names`. They're compared with a plain model.
-- That no other response tells a party about seating or rules, a caterer about names, or either of
-  them what's held. The server is run with and without a secret, and what they're sent is compared
-  byte for byte.
-- That a `DELETE` whose body says anything is refused and changes nothing. `writes.save` checks that
-  on every call, and each `DELETE` route is tried with generated bodies.
-- Races, crashes, disk faults, and every route as every kind of caller, all in simulation.
-- That one wedding can't crowd out the rest. The compiler checks that a signed-in route calls
-  `database.write` only through `writes.save`. That its turns and its quota of idempotency keys are
-  enough is tested by test/busy_wedding.py and slow/many_keys.py.
-- Size. test/large_wedding.py runs the built server with 2,000 guests, and slow/full_wedding.sh fills
-  the quotas for tables, parties and rules too. slow/whole_room.py seats 2,000 guests in two
-  requests. A wedding is saved whole at each change, so a write to that largest one took up to about
-  200 ms. Closing it took up to about 600 ms with every allergy held and full of accents, a
-  suggestion about 25 ms, and 2,000 moves about 110 ms.
+- Tests check that a token is found by its hash, that a request reaches the right handler and its
+  fields the right edit, and that results are turned into the right JSON.
+- Adding and removing each kind of thing, replies, taking them back, seating, resizing and closing
+  are compared with a plain model. That's the only check that the other fair edits are accepted, such
+  as a removal or a table's new size, and that they leave other dishes, tables and parties alone.
+- Tests check whether taking back a reply gets `kept_apart` or `table_full`, when the seating is in
+  the way.
+- A suggestion is compared with a plain model for the order in which groups are placed, which fitting
+  table each takes, the `reason` for one that's left out and the order of its lists.
+- Tests check that a guest who's listed twice is refused, which refusal a list of moves gets, and the
+  order of its ids.
+- A plain model checks how a text is split into words, which of them count as names, and the ids and
+  the sorting in `GET /meals/names`.
+- The server is run with and without a secret, and what parties and caterers are sent is compared
+  byte for byte. That checks that no other response tells a party about seating or rules, a caterer
+  about names, or either of them what's held.
+- `writes.save` checks on every call that a `DELETE` whose body says anything is refused and changes
+  nothing, and each `DELETE` route is tried with generated bodies.
+- Races, crashes and disk faults are tried in simulation, as is every route by every kind of caller.
+- test/busy_wedding.py and slow/many_keys.py check that one wedding's turns and its quota of
+  idempotency keys keep it from crowding out the rest, though many together can (see NOTES.md). The
+  compiler checks that a signed-in route calls `database.write` only through `writes.save`.
+- test/large_wedding.py runs the built server with 2,000 guests, and slow/full_wedding.sh fills the
+  quotas for tables, parties and rules too. slow/whole_room.py seats 2,000 guests in two requests. A
+  wedding is saved whole at each change, so a write to that largest one took up to about 200 ms.
+  Closing it took up to about 600 ms with every allergy held and full of accents, a suggestion about
+  25 ms, and 2,000 moves about 110 ms.
