@@ -36,14 +36,11 @@ pub proof fn order_shows_only_plates(a: Wedding, b: Wedding) {
       prove every listed in line.allergies + second.lines[id].allergies {
         line.allergies.count_of(listed) == second.lines[id].allergies.count_of(listed)
       } by {
-        prove not listed.is_empty()
         same_allergies(a, b, id, listed)
       }
 
       allergy_order.sort_alike(line.allergies, second.lines[id].allergies)
     }
-
-    prove first.lines.entry_list() == second.lines.entry_list()
   }
 }
 
