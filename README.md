@@ -236,9 +236,11 @@ proved that:
   who's coming, and stays the same until they're reopened.
 - Only the couple is handed the plan. A party gets its own invitation, and a caterer gets an order
   that says nothing of who the guests are, unless someone typed that into an allergy or a dish's name.
+- Meals don't close on a text that shares a word with a guest's name, unless the couple allows it.
 
-Finding such a name in a text is only tested, and misses some. Reading requests, signing in, saving,
-and coping with crashes and load are only tested too, as is which table a suggestion picks.
+How those words are found and compared is only tested, and misses some names. Reading requests,
+signing in, saving, and coping with crashes and load are only tested too, as is which table a
+suggestion picks.
 
 `stet prove` checks the proofs, and `stet test --scripts` runs the tests, apart from those in slow/.
 The rest of this page gives the details.
